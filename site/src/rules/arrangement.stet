@@ -1,0 +1,88 @@
+// All that the player chooses for a night: the coins on the lid, and the utensils on the floor.
+import json { Json }
+import ./coins { Coins, Hour, max_coins }
+import ./geometry { Vector }
+import ./kitchen
+import ./nights { Night, Utensil }
+import ./pieces { Piece }
+
+pub type Arrangement {
+  pub readonly night: Night,
+  pub readonly coins: Coins = [],
+  pub readonly pieces: List<Piece> = [],
+}
+  // Nothing that's been packed is ever on the floor.
+  claim every utensil: Utensil {
+    @pieces.count(piece => piece.utensil == utensil) <= @night.unpacked(utensil)
+  }
+
+// An arrangement as it's written down, which may ask for more than the night allows.
+pub data Plan { coins: List<Hour> = [], pieces: List<Piece> = [] }
+pub Plan is Json
+
+// Follows as much of the plan as the rules allow.
+pub fn Arrangement.new(night: Night, plan: Plan = Plan {}) -> Arrangement {
+  var arrangement = Arrangement { night }
+  for hour in plan.coins { arrangement.add_coin(hour) }
+  for piece in plan.pieces { arrangement.lay(piece) }
+  arrangement
+}
+
+pub fn Arrangement.plan(self) -> Plan { Plan { coins: @coins, pieces: @pieces } }
+
+// Returns false if there are no coins left.
+pub fn Arrangement.add_coin(edit self, hour: Hour) -> ignorable Bool {
+  if @coins.size == max_coins { return false }
+  @coins.push(hour)
+  true
+}
+
+pub fn Arrangement.remove_coin(edit self, hour: Hour) {
+  if @coins.find(hour) is some(index) { _ = @coins.remove(index) }
+}
+
+pub fn Arrangement.in_drawer(self, utensil: Utensil) -> Int {
+  claim result >= 0
+
+  @night.unpacked(utensil) - @pieces.count(piece => piece.utensil == utensil)
+}
+
+pub fn Arrangement.has_room_for(self, piece: Piece) -> Bool {
+  not kitchen.on(@night).fixtures.any(fixture => piece.overlaps(fixture.shape))
+    and not @pieces.any(other => piece.overlaps(other.shape()) or other.overlaps(piece.shape()))
+}
+
+// Returns false if the drawer has no such utensil, or if something is in the way.
+pub fn Arrangement.lay(edit self, piece: Piece) -> ignorable Bool {
+  if @in_drawer(piece.utensil) == 0 or not @has_room_for(piece) { return false }
+  @pieces.push(piece)
+  true
+}
+
+pub fn Arrangement.pick_up(edit self, piece: Piece) {
+  if @pieces.find(piece) is some(index) { _ = @pieces.remove(index) }
+}
+
+// The piece, moved by as little as it takes to find room, and no farther than `reach`.
+pub fn Arrangement.nearest_fit(self, piece: Piece, reach: Int) -> Piece? {
+  if @has_room_for(piece) { return piece }
+  for distance in 10..=reach by 10 {
+    for degrees in [0, 90, 180, 270, 45, 135, 225, 315] {
+      moved = piece.moved_to(piece.center() + Vector.toward(degrees) * F64(distance))
+      if @has_room_for(moved) { return moved }
+    }
+  }
+
+  none
+}
+
+// The piece, moved by `step` as many times as it takes to get past whatever is in the way.
+pub fn Arrangement.next_fit(self, piece: Piece, step: Vector) -> Piece? {
+  var current = piece
+  loop {
+    moved = current.moved_to(current.center() + step)
+    if moved == current { return none }
+    if @has_room_for(moved) { return moved }
+    current = moved
+  }
+}
