@@ -1,0 +1,128 @@
+// Runs an arrangement from the topple to the end. The page only ever plays back what this returns.
+import ./arrangement { Arrangement }
+import ./coins
+import ./dough { Knock, Loaf }
+import ./geometry { Vector }
+import ./kitchen { Fixture, Thing }
+import ./lid { Lid, Surface, ticks_per_second }
+import ./nights { Utensil }
+import ./pieces { Piece }
+
+const max_ticks = 30 * ticks_per_second
+
+// Any slower than this, the lid falls flat.
+const falling_speed = 24.0
+
+pub type Struck = utensil(Utensil) | fixture(Thing)
+pub data Clatter { tick: Int, struck: Struck, at: Vector }
+pub data Pose { at: Vector, heading: Vector, speed: F64 }
+
+// There's a pose for each tick, and none at all if the lid never toppled. `knock` is none unless
+// it reached the pan.
+pub data Roll { poses: List<Pose> = [], clatters: List<Clatter> = [], knock: Knock? = none }
+
+// A roll that's under way. `used` has the pins and towels that the lid has already crossed.
+type Rolling { lid: Lid, roll: Roll = Roll {}, used: List<Piece> = [] }
+
+pub fn run(arrangement: Arrangement) -> Roll {
+  claim never uses Clock
+  claim never uses Random
+
+  room = kitchen.on(arrangement.night)
+  (east, south) = coins.lean(arrangement.coins) else return Roll {}
+  curl = F64(coins.curl(arrangement.coins.size)) / 1e6
+
+  // Sorting keeps the order in which the pieces were laid from having any say.
+  laid = arrangement.pieces.sorted_by(piece => (piece.x, piece.y))
+
+  var rolling = Rolling { lid: topple(room.bowl, Vector(east, south).unit()) }
+  rolling.record_pose()
+  for _ in 0..max_ticks {
+    rolling.step(curl, laid, room.fixtures)
+    if rolling.is_over() { break }
+  }
+
+  rolling.roll
+}
+
+pub fn loaf_from(arrangement: Arrangement, roll: Roll) -> Loaf {
+  dough.bake(arrangement.night.peak, arrangement.coins.size, roll.knock)
+}
+
+fn topple(bowl: Vector, heading: Vector) -> Lid {
+  Lid { at: bowl + heading * (kitchen.bowl_radius + lid.radius), heading, speed: lid.launch_speed }
+}
+
+fn Rolling.is_over(self) -> Bool { @roll.knock is not none or @lid.speed < falling_speed }
+
+fn Rolling.step(edit self, curl: F64, laid: [Piece], fixtures: [Fixture]) {
+  @lid.advance(curl)
+  for piece in laid {
+    if not @lid.is_carried() { @meet_piece(piece) }
+  }
+
+  for fixture in fixtures {
+    if not @lid.is_carried() and @roll.knock is none { @meet_fixture(fixture) }
+  }
+
+  @record_pose()
+}
+
+fn Rolling.meet_piece(edit self, piece: Piece) {
+  match piece.utensil {
+    :board => if not @lid.bounce_off(piece.shape(), :springy) { return }
+    :spoon => if @lid.is_in_scoop(piece) { @lid.ride(piece) } else { return }
+    :pin => {
+      if not @lid.touches(piece.shape()) or @used.has(piece) { return }
+      @lid.spin_up()
+      @used.push(piece)
+    }
+    :towel => {
+      if piece.shape().gap(@lid.at) > 0.0 { return }
+      @lid.drag_on_towel()
+      if @used.has(piece) { return }
+      @used.push(piece)
+    }
+  }
+
+  @record_clatter(:utensil(piece.utensil))
+}
+
+table surface_of(thing: Thing) -> Surface {
+  :cat                    => :furry
+  :box or :sack or :chair => :soft
+  else                    => :hard
+}
+
+fn Rolling.meet_fixture(edit self, fixture: Fixture) {
+  if fixture.thing == :pan {
+    if not @lid.touches(fixture.shape) { return }
+    @roll.knock = @lid.knock()
+  } else if not @lid.bounce_off(fixture.shape, surface_of(fixture.thing)) {
+    return
+  }
+
+  @record_clatter(:fixture(fixture.thing))
+}
+
+fn Rolling.record_pose(edit self) {
+  @roll.poses.push(Pose { at: @lid.at, heading: @lid.heading, speed: @lid.speed })
+}
+
+fn Rolling.record_clatter(edit self, struck: Struck) {
+  @roll.clatters.push(Clatter { tick: @roll.poses.size, struck, at: @lid.at })
+}
+
+pub fn seconds_of(ticks: Int) -> F64 { F64(ticks) / F64(ticks_per_second) }
+
+pub fn Roll.seconds(self) -> F64 { seconds_of(max(0, @poses.size - 1)) }
+
+// Where the lid is at any moment, even between two ticks, as slow motion needs.
+pub fn Roll.pose_at(self, seconds: F64) -> Pose? {
+  last = try @poses.last()
+  ticks = max(0.0, seconds) * F64(ticks_per_second)
+  index = ticks.floor().to_int_clamped(0, max_ticks)
+  after = @poses.get(index + 1) else return last
+  before = @poses[index]
+  Pose { ..before, at: before.at.mix(after.at, ticks - F64(index)) }
+}
