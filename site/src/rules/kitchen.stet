@@ -72,7 +72,7 @@ fn floor_plan(night: Night) -> FloorPlan {
       cat: Vector(630, 150),
       boxes: [
         block(470, 28, 100, 90), block(480, 122, 85, 100), block(465, 226, 110, 80),
-        block(480, 310, 80, 70), block(870, 500, 100, 90),
+        block(780, 520, 86, 72), block(870, 500, 100, 90),
       ],
     }
     :thursday => FloorPlan {
@@ -106,7 +106,7 @@ fn floor_plan(night: Night) -> FloorPlan {
         block(660, 28, 90, 80), block(665, 112, 80, 76), block(566, 28, 90, 70),
         block(575, 102, 86, 70), block(470, 380, 90, 80), block(460, 464, 105, 78),
         block(570, 500, 90, 92), block(570, 420, 76, 76), block(876, 502, 96, 90),
-        block(786, 520, 86, 72), block(226, 28, 88, 70),
+        block(786, 520, 86, 72), block(300, 455, 76, 84),
       ],
     }
     :sunday => FloorPlan {
@@ -119,7 +119,7 @@ fn floor_plan(night: Night) -> FloorPlan {
         block(484, 290, 100, 86), block(876, 28, 96, 90), block(782, 28, 90, 72),
         block(890, 122, 82, 80), block(880, 502, 92, 90), block(790, 520, 86, 72),
         block(896, 420, 76, 78), block(28, 502, 96, 90), block(28, 424, 76, 74),
-        block(226, 28, 88, 70),
+        block(226, 28, 88, 70), block(588, 300, 90, 76), block(682, 305, 96, 70),
       ],
     }
   }

@@ -22,8 +22,8 @@ pub table Night | day: Str    | title: Str           | peak: Peak {
 pub table kit(night: Night) -> List<Utensil> {
   :monday    => [:spoon, :spoon, :board, :board, :board, :pin, :pin, :towel]
   :tuesday   => [:spoon, :spoon, :board, :board, :pin, :pin, :towel]
-  :wednesday => [:spoon, :board, :board, :pin, :pin, :towel]
-  :thursday  => [:spoon, :board, :board, :pin, :pin]
+  :wednesday => [:spoon, :spoon, :board, :board, :pin, :towel]
+  :thursday  => [:spoon, :spoon, :board, :board, :pin]
   :friday    => [:spoon, :board, :board, :pin]
   :saturday  => [:spoon, :board, :pin]
   :sunday    => [:spoon, :pin]

@@ -1,0 +1,21 @@
+import ./coins { Hour, hours, max_coins }
+
+test "every piece of a solution fits, and the lid touches those and the pan alone" {
+  night = each(Night.all)
+  expect solution(night).plan() == plan(night)
+  route = plan(night).pieces.map(piece => roll.Struck.utensil(piece.utensil)) + [:fixture(:pan)]
+  expect roll.run(solution(night)).clatters.map(it => it.struck) == route
+}
+
+test "after Monday, no two neighboring stacks of coins win without a utensil" {
+  night = each(Night.all[1..])
+  for hour in hours {
+    for total in 1..=max_coins {
+      for moved in 0..total {
+        coins = List.filled(total - moved, hour) + List.filled(moved, Hour(hour % 12 + 1))
+        bare = Arrangement(night, plan: Plan { coins })
+        expect roll.loaf_from(bare, roll.run(bare)).verdict() != :peak
+      }
+    }
+  }
+}
