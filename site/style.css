@@ -56,6 +56,30 @@ h1 em { color: var(--crust); }
 
 .screen > svg { display: block; width: 100%; }
 
+.desk { grid-area: desk; display: flex; flex-direction: column; gap: 0.6rem; min-width: 0; }
+.desk > section { display: grid; gap: 0.35rem; padding: 0.7rem 0.85rem; border-radius: 0.9rem; background: var(--panel); }
+.desk p { margin: 0; }
+.desk h2 { display: flex; justify-content: space-between; align-items: baseline; margin: 0; font-size: 1.15rem; font-weight: 400; }
+.desk h2 small { color: var(--dim); font: 0.8rem var(--font-sans); }
+.advice { font-size: 0.8rem; text-align: center; }
+.rise-chart { display: block; width: 100%; }
+
+.figures { display: flex; justify-content: space-between; margin: 0; }
+.figures div { display: flex; align-items: baseline; gap: 0.5rem; }
+.figures dt { color: var(--dim); font-size: 0.8rem; font-weight: 400; }
+.figures dd { margin: 0; font-size: 1.2rem; font-weight: 700; font-variant-numeric: tabular-nums; }
+
+.lit { color: var(--crust); }
+.early { color: var(--early); }
+.peak { color: var(--peak); }
+.late { color: var(--late); }
+
+.controls { display: flex; gap: 0.4rem; }
+.controls button { height: 2.75rem; min-width: 2.75rem; border: 1px solid var(--line); border-radius: 0.7rem; background: var(--raised); }
+.controls button:not(.icon) { flex: 1 1 auto; }
+.controls button:enabled:hover { filter: brightness(1.15); }
+.controls .primary { border: 0; background: var(--crust); color: #2a1c05; font-size: 1rem; font-weight: 700; }
+
 .breathing { animation: breathe 2.4s ease-in-out infinite alternate; }
 .embers { animation: flicker 1.7s ease-in-out infinite alternate; }
 .snore { font-family: var(--serif); font-style: italic; animation: flicker 1.5s ease-in-out infinite alternate; }

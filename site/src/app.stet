@@ -1,14 +1,11 @@
 import widgets/tabs
-import ./pictures/cast { Baker, Bowl, Pan }
-import ./pictures/room { Room }
-import ./rules/kitchen
+import widgets/tooltips
+import ./planning/planning { Planning }
+import ./planning/setup
+import ./rules/arrangement { Arrangement }
 import ./rules/nights { Night }
 
-var night = Night.monday
-
 view Page() {
-  live room = kitchen.on(@night)
-
   <div class="studio dark">
     <header>
       <h1>"The Old Starter’s " <em>"Last Season"</em></h1>
@@ -16,23 +13,15 @@ view Page() {
         id="week"
         aria-label="Nights"
         items={Night.all}
-        selected={@night}
-        on.select={@night = value}
+        selected={setup.current.night}
+        on.select={setup.open(Arrangement(value))}
       >
         view label(choice) { {choice.day[..3]} }
       </tabs.Tabs>
     </header>
     <main>
-      <tabs.Panel id="week" class="set">
-        <div class="screen">
-          <svg viewBox="0 0 {kitchen.width} {kitchen.height}" role="img" aria-label="The kitchen">
-            <Room night={@night}/>
-            <Pan at={@room.pan}/>
-            <Baker at={@room.chair}/>
-            <Bowl at={@room.bowl} coins={[3]}/>
-          </svg>
-        </div>
-      </tabs.Panel>
+      <tabs.Panel id="week" class="set"><Planning/></tabs.Panel>
     </main>
+    <tooltips.Tooltips/>
   </div>
 }

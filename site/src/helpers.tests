@@ -1,0 +1,15 @@
+import test_tabs { BrowserTab, css }
+import ./rules/geometry { Vector }
+
+pub fn stack(tab: BrowserTab, hours: [Int]) {
+  for hour in hours { tab.click("Add a coin at {hour} o’clock") }
+}
+
+// The points of a polyline.
+pub fn line(tab: BrowserTab, selector: Str) -> List<Vector> {
+  text = tab.attribute(css(selector), "points") else panic("that isn't a polyline")
+  text.words().list().map(point => {
+    (x, y) = point.cut(',')
+    Vector { x: x.to_float() else panic("no x"), y: y?.to_float() else panic("no y") }
+  })
+}

@@ -1,0 +1,42 @@
+// The stage of a night at which the player arranges the kitchen.
+import icons { Icon }
+import ../rules/coins { max_coins }
+import ./dial { Dial }
+import ./floor { Floor }
+import ./setup
+import ./timing { Timing }
+
+pub view Planning() {
+  live night = setup.current.night
+  live coin_count = setup.current.coins.size
+
+  <div class="screen"><Floor/></div>
+  <div class="desk">
+    <section>
+      <h2>
+        "Stack coins on the lid" <small class="coin-count">"{@coin_count} of {max_coins}"</small>
+      </h2>
+      <Dial/>
+      <Timing peak={@night.peak} coins={@coin_count}/>
+    </section>
+    <div class="controls">
+      <button
+        class="icon"
+        aria-label="Undo"
+        data-tip="Undo"
+        disabled={not setup.can_undo}
+        on.click={setup.take_back()}
+      >
+        <Icon name={icons.undo_2}/>
+      </button>
+      <button
+        class="icon"
+        aria-label="Clear everything"
+        data-tip="Clear everything"
+        on.click={setup.clear()}
+      >
+        <Icon name={icons.eraser}/>
+      </button>
+    </div>
+  </div>
+}

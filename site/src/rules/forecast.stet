@@ -1,0 +1,36 @@
+// What the player is told before pressing Play. It's all true, but it's never the whole story.
+import ./coins { CoinCount, lift_time }
+import ./dough { Knock, Peak, bake, minutes_to_stir, peak_margin }
+import ./geometry { Vector }
+import ./roll { Roll }
+
+const chalk_ticks = 90
+
+// The middle three say what kind of knock would wake her at the peak.
+pub type Outlook = too_soon | faint | gentle | firm | too_late
+
+pub fn outlook(peak: Peak, coins: CoinCount) -> Outlook {
+  claim (result == :too_soon) == (bake(peak, coins, 0).verdict() == :early)
+  claim (result == :too_late) == (bake(peak, coins, 100).verdict() == :late)
+
+  // Nobody is talked out of a number of coins that could have won.
+  claim if result == :too_soon or result == :too_late {
+    every knock: Knock { bake(peak, coins, knock).verdict() != :peak }
+  }
+
+  minutes_to_spare = peak - lift_time(coins)
+  if minutes_to_spare > minutes_to_stir(0) + peak_margin { return :too_soon }
+  if minutes_to_spare < -peak_margin { return :too_late }
+  if minutes_to_spare > 30 { :faint } else if minutes_to_spare > 10 { :gentle } else { :firm }
+}
+
+// The start of the route, as far as a second and a half past the last utensil that it touches.
+pub fn chalk_line(roll: Roll) -> List<Vector> {
+  last_touch = roll.clatters.last_where(clatter => clatter.struck is :utensil(_))?.tick else 0
+  roll.poses[..min(roll.poses.size, last_touch + chalk_ticks)].map(pose => pose.at)
+}
+
+expect [0, 2, 3, 4, 5].map(coins => outlook(245, coins))
+  == [:too_soon, :faint, :gentle, :firm, :too_late]
+
+expect chalk_line(Roll {}).is_empty()
