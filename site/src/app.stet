@@ -1,12 +1,14 @@
 import widgets/tabs
+import widgets/toasts
 import widgets/tooltips
+import ./keys
 import ./planning/planning { Planning }
 import ./planning/setup
 import ./rules/arrangement { Arrangement }
 import ./rules/nights { Night }
 
 view Page() {
-  <div class="studio dark">
+  <div class="studio dark" on.keydown={keys.press(event)}>
     <header>
       <h1>"The Old Starter’s " <em>"Last Season"</em></h1>
       <tabs.Tabs
@@ -23,5 +25,6 @@ view Page() {
       <tabs.Panel id="week" class="set"><Planning/></tabs.Panel>
     </main>
     <tooltips.Tooltips/>
+    <toasts.ToastList/>
   </div>
 }

@@ -13,3 +13,6 @@ pub fn line(tab: BrowserTab, selector: Str) -> List<Vector> {
     Vector { x: x.to_float() else panic("no x"), y: y?.to_float() else panic("no y") }
   })
 }
+
+// Moves the pointer to a place on the kitchen floor.
+pub fn point_to(tab: BrowserTab, x: F64, y: F64) { tab.point_at(css("#floor"), x, y) }

@@ -2,3 +2,11 @@ polyline { fill: none; stroke-linecap: round; stroke-linejoin: round; pointer-ev
 .chalk { stroke: var(--flour); stroke-width: 4; stroke-dasharray: 1 11; animation: march 0.9s linear infinite; }
 
 @keyframes march { to { stroke-dashoffset: -12; } }
+
+/* A browser only heeds touch-action on the svg itself. */
+svg:has(.piece) { touch-action: pinch-zoom; }
+.piece { cursor: grab; outline: none; }
+.knob { cursor: crosshair; }
+.blocked { opacity: 0.4; }
+.outline { fill: transparent; }
+.outline.selected { stroke: var(--crust); stroke-width: 1.5; stroke-dasharray: 5 5; }

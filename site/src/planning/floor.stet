@@ -5,23 +5,94 @@ import ../pictures/svg { points }
 import ../rules/forecast
 import ../rules/kitchen
 import ../rules/roll
+import ../pictures/utensils { UtensilPicture, placement }
+import ../rules/geometry { Vector }
+import ../rules/pieces { Piece, half_length }
+import ./hand
 import ./setup
 
 pub view Floor() {
   live night = setup.current.night
   live room = kitchen.on(@night)
-  live chalk = forecast.chalk_line(roll.run(setup.current))
+  live chalk = forecast.chalk_line(roll.run(hand.preview))
 
   <svg
     id="floor"
     viewBox="0 0 {kitchen.width} {kitchen.height}"
     role="group"
     aria-label="The kitchen floor"
+    on.pointerdown={hand.select(none)}
   >
     <Room night={@night}/>
     <Pan at={@room.pan}/>
     <Baker at={@room.chair}/>
     <Bowl at={@room.bowl} coins={setup.current.coins}/>
+    for i, piece in setup.current.pieces key i { <Movable piece={piece} number={i + 1}/> }
+    if hand.from_drawer is some(piece) {
+      <g class.blocked={hand.is_blocked} transform={placement(piece)}>
+        <UtensilPicture utensil={piece.utensil}/>
+      </g>
+    }
     <polyline class="chalk" points={points(@chalk)}/>
   </svg>
+}
+
+view Movable(piece: Piece, number: Int) {
+  live shown = hand.as_held(piece)
+  live reach = half_length(piece.utensil)
+  live is_selected = hand.selected == piece
+
+  <g
+    id="piece-{number}"
+    class="piece"
+    class.blocked={@is_selected and hand.is_blocked}
+    transform={placement(@shown)}
+    tabindex="0"
+    role="button"
+    aria-label="Utensil {number}, a {piece.utensil.label}"
+    on.focus={hand.select(piece)}
+    on.keydown={press(event)}
+    on.pointerdown={hand.grab(piece, event)}
+    on.pointermove={hand.drag(event)}
+    on.pointerup={hand.release(event)}
+    on.pointercancel={hand.cancel()}
+  >
+    <rect
+      class="outline"
+      class.selected={@is_selected}
+      x={-@reach - 34.0}
+      y="-38"
+      width={2.0 * @reach + 68.0}
+      height="76"
+      rx="30"
+    />
+    <UtensilPicture utensil={piece.utensil}/>
+    if @is_selected {
+      // The empty handler makes the knob follow the pointer. Its moves bubble up to the piece.
+      <g
+        class="knob"
+        transform="translate({@reach + 50.0} 0)"
+        on.pointerdown={hand.grab_knob(piece, event)}
+        on.pointermove={}
+      >
+        <circle r="28" fill="transparent"/>
+        <circle r="14" fill="#f0b450"/>
+        <path d="M6 3a6.5 6.5 0 1 1 0-6m1-5v6h-6" fill="none" stroke="#2a1c05" stroke-width="2"/>
+      </g>
+    }
+  </g>
+}
+
+fn press(event: KeyEvent) {
+  step = if event.shift { 25 } else { 5 }
+  match event.key {
+    "ArrowLeft" => hand.nudge(Vector(-step, 0))
+    "ArrowRight" => hand.nudge(Vector(step, 0))
+    "ArrowUp" => hand.nudge(Vector(0, -step))
+    "ArrowDown" => hand.nudge(Vector(0, step))
+    "Delete" => hand.put_back()
+    else => return
+  }
+
+  event.prevent_default()
 }

@@ -2,6 +2,7 @@
 import icons { Icon }
 import ../rules/coins { max_coins }
 import ./dial { Dial }
+import ./drawer { Drawer }
 import ./floor { Floor }
 import ./setup
 import ./timing { Timing }
@@ -19,6 +20,7 @@ pub view Planning() {
       <Dial/>
       <Timing peak={@night.peak} coins={@coin_count}/>
     </section>
+    <Drawer/>
     <div class="controls">
       <button
         class="icon"

@@ -63,6 +63,20 @@ pub fn Arrangement.pick_up(edit self, piece: Piece) {
   if @pieces.find(piece) is some(index) { _ = @pieces.remove(index) }
 }
 
+pub fn Arrangement.without(self, piece: Piece?) -> Arrangement {
+  var rest = self
+  if piece is some(lifted) { rest.pick_up(lifted) }
+  rest
+}
+
+// Moves or turns a piece, which keeps its place in the list. It stays put if there's no room.
+pub fn Arrangement.shift(edit self, piece: Piece, moved: Piece) {
+  index = @pieces.find(piece) else return
+  if moved.utensil == piece.utensil and @without(piece).has_room_for(moved) {
+    @pieces[index] = moved
+  }
+}
+
 // The piece, moved by as little as it takes to find room, and no farther than `reach`.
 pub fn Arrangement.nearest_fit(self, piece: Piece, reach: Int) -> Piece? {
   if @has_room_for(piece) { return piece }

@@ -1,0 +1,84 @@
+// The utensils that are still unpacked, and the buttons for the one that's selected.
+import icons { Icon }
+import ../pictures/utensils { UtensilPicture }
+import ../rules/nights { Utensil }
+import ./hand
+import ./setup
+
+pub table purpose(utensil: Utensil) -> Str {
+  :spoon => "Scoops the lid up and sends it down the handle."
+  :board => "Stands on its edge, for the lid to bounce off."
+  :pin   => "Spins the lid on, faster and straight for a while."
+  :towel => "Slows the lid, for a softer knock."
+}
+
+pub view Drawer() {
+  <section class="drawer">
+    <h2>"Lay out a route to the pan"</h2>
+    <div class="slots">
+      for utensil in Utensil.all { <Slot utensil={utensil}/> }
+    </div>
+    <div class="tools" tabindex="-1">
+      if hand.selected is some(piece) {
+        <p>{purpose(piece.utensil)}</p>
+        <button
+          class="icon"
+          aria-label="Turn left"
+          data-tip="Turn left"
+          data-tip-keys="Q"
+          on.click={hand.turn(-5)}
+        >
+          <Icon name={icons.rotate_ccw}/>
+        </button>
+        <button
+          class="icon"
+          aria-label="Turn right"
+          data-tip="Turn right"
+          data-tip-keys="E"
+          on.click={hand.turn(5)}
+        >
+          <Icon name={icons.rotate_cw}/>
+        </button>
+        <button
+          class="icon"
+          aria-label="Put it back"
+          data-tip="Put it back"
+          on.click={hand.put_back()}
+        >
+          <Icon name={icons.x}/>
+        </button>
+      } else {
+        <p>"Drag a utensil onto the dotted line, and turn it by its gold knob."</p>
+      }
+    </div>
+  </section>
+}
+
+// The browser also sends a click at the end of a drag, wherever that is.
+fn is_plain_click(event: PointerEvent) -> Bool {
+  event.click_count == 0 or (0.0 <= event.x <= event.width and 0.0 <= event.y <= event.height)
+}
+
+view Slot(utensil: Utensil) {
+  live left = setup.current.in_drawer(utensil)
+  live is_packed = setup.current.night.unpacked(utensil) == 0
+
+  <button
+    class="plain slot"
+    aria-label="Lay out a {utensil.label}"
+    disabled={@left == 0}
+    on.click={if is_plain_click(event) { hand.lay_out(utensil) }}
+    on.pointerdown={hand.grab_from_drawer(utensil, event)}
+    on.pointermove={hand.drag(event)}
+    on.pointerup={hand.release(event)}
+    on.pointercancel={hand.cancel()}
+  >
+    <svg viewBox="-70 -40 140 80" aria-hidden="true">
+      <g transform="rotate(-12)"><UtensilPicture utensil={utensil}/></g>
+    </svg>
+    {utensil.label}
+    <small>
+      if @is_packed { "packed" } else { "{@left} left" }
+    </small>
+  </button>
+}

@@ -1,0 +1,84 @@
+import test_tabs { BrowserTab, css, open_tab }
+import ../helpers { line, point_to }
+
+with test_tabs
+
+fn place(tab: BrowserTab) -> Text? { tab.attribute(css("#piece-1"), "transform") }
+
+// Drags a board from the drawer to (600, 200). It comes out 30° to the left of the chalk line.
+fn open_with_board() -> BrowserTab {
+  tab = open_tab("/")
+  tab.hover("Lay out a board")
+  tab.pointer_down()
+  point_to(tab, 600.0, 200.0)
+  tab.pointer_up()
+  tab
+}
+
+fn carry_board(tab: BrowserTab, x: F64, y: F64) {
+  point_to(tab, 600.0, 200.0)
+  tab.pointer_down()
+  point_to(tab, x, y)
+}
+
+test "a drag from the drawer lays one utensil, which moves by where it's held" {
+  tab = open_with_board()
+  expect tab.texts(css(".slot small")) == ["2 left", "2 left", "2 left", "1 left"]
+  expect place(tab) == "translate(600,200) rotate(340)"
+  point_to(tab, 630.0, 190.0)
+  tab.pointer_down()
+  point_to(tab, 430.0, 150.0)
+  tab.pointer_up()
+  expect place(tab) == "translate(400,160) rotate(340)"
+  tab.click("Undo")
+  expect place(tab) == "translate(600,200) rotate(340)"
+}
+
+test "the knob and the buttons turn a utensil" {
+  tab = open_with_board()
+  tab.hover(css(".knob"))
+  tab.pointer_down()
+  point_to(tab, 600.0, 380.0)
+  tab.pointer_up()
+  tab.click("Turn left")
+  expect place(tab) == "translate(600,200) rotate(85)"
+}
+
+test "the chalk line follows a drag, and Escape calls the drag off" {
+  tab = open_with_board()
+  before = line(tab, ".chalk")
+  carry_board(tab, 350.0, 255.0)
+  expect line(tab, ".chalk") != before
+  tab.press("escape")
+  tab.pointer_up()
+  expect line(tab, ".chalk") == before and place(tab) == "translate(600,200) rotate(340)"
+}
+
+test "an Undo in the middle of a drag isn't overwritten by the drop" {
+  tab = open_with_board()
+  carry_board(tab, 350.0, 255.0)
+  tab.press("ctrl+z")
+  tab.pointer_up()
+  expect tab.count(css(".piece")) == 0
+}
+
+test "a drop on the oven is refused, and one outside the kitchen puts the utensil back" {
+  tab = open_with_board()
+  carry_board(tab, 100.0, 60.0)
+  tab.pointer_up()
+  expect tab.is_visible("There’s no room for it there.")
+  expect place(tab) == "translate(600,200) rotate(340)"
+  carry_board(tab, 1050.0, 300.0)
+  tab.pointer_up()
+  expect tab.count(css(".piece")) == 0
+}
+
+test "the keyboard lays, moves, turns and removes a utensil" {
+  tab = open_tab("/")
+  tab.press_in("Lay out a tea towel", "enter")
+  expect place(tab) == "translate(515,280) rotate(10)" and tab.is_disabled("Lay out a tea towel")
+  for key in ["right", "shift+up", "e", "e", "q"] { tab.press(key) }
+  expect place(tab) == "translate(520,255) rotate(15)"
+  tab.press("backspace")
+  expect tab.count(css(".piece")) == 0 and not tab.is_disabled("Lay out a tea towel")
+}
