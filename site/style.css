@@ -80,6 +80,8 @@ h1 em { color: var(--crust); }
 .controls button:enabled:hover { filter: brightness(1.15); }
 .controls .primary { border: 0; background: var(--crust); color: #2a1c05; font-size: 1rem; font-weight: 700; }
 
+.toasts { --toasts-inset: auto auto 1rem 1rem; }
+
 .breathing { animation: breathe 2.4s ease-in-out infinite alternate; }
 .embers { animation: flicker 1.7s ease-in-out infinite alternate; }
 .snore { font-family: var(--serif); font-style: italic; animation: flicker 1.5s ease-in-out infinite alternate; }

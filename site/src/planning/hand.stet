@@ -32,7 +32,7 @@ var last_selected: Piece? = none
 live grip: Grip? = if @last_grip?.began_with == setup.current { @last_grip } else { none }
 
 pub live selected: Piece? = setup.current.pieces.first_where(piece => piece == @last_selected)
-pub live is_blocked = @grip is some(held) and held.landing() is none
+pub live is_blocked = @grip is some(held) and not held.is_off_floor and held.landing() is none
 
 // The arrangement that letting go would leave.
 pub live preview: Arrangement = @grip?.outcome() else setup.current

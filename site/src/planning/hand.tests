@@ -82,3 +82,9 @@ test "the keyboard lays, moves, turns and removes a utensil" {
   tab.press("backspace")
   expect tab.count(css(".piece")) == 0 and not tab.is_disabled("Lay out a tea towel")
 }
+
+test "a plain click lays one utensil, without a complaint" {
+  tab = open_with_board()
+  tab.click("Lay out a spoon")
+  expect tab.count(css(".piece")) == 2 and not tab.is_visible("There’s no room for it there.")
+}
