@@ -61,6 +61,8 @@ pub data Shot {
   is_awake: Bool = false,
 }
 
+pub fn Shot.minute(self) -> Int { @clock.floor().to_int_clamped(0, dough.van_time) }
+
 pub fn Programme.shot(self, seconds: F64) -> Shot {
   segment = Segment.all.last_where(it => @length_of(it) > 0.0 and @start_of(it) <= seconds)
     else Segment.rise
@@ -75,7 +77,7 @@ pub fn Programme.shot(self, seconds: F64) -> Shot {
   }
 }
 
-pub fn ease(part: F64) -> F64 {
+fn ease(part: F64) -> F64 {
   t = part.clamp(0.0, 1.0)
   t * t * (3.0 - 2.0 * t)
 }

@@ -1,6 +1,7 @@
 // The baker, her pan and the bowl, from above.
-import ../rules/coins { Hour, hours }
+import ../rules/coins { Hour }
 import ../rules/geometry { Vector }
+import ./lid { LidFace }
 import ./svg { place }
 
 pub view Baker(at: Vector, is_awake: Bool = false) {
@@ -83,9 +84,6 @@ pub view Pan(at: Vector) {
   </g>
 }
 
-// The direction of one of the lid's marks.
-pub fn toward_hour(hour: Hour) -> Vector { Vector.toward(hour * 30 - 90) }
-
 // `rise` is a percentage, and the dough bulges out from under the lid as it grows.
 pub view Bowl(at: Vector, coins: [Hour], rise: F64 = 0.0, has_lid: Bool = true) {
   <g class="bowl" transform={place(at)}>
@@ -93,17 +91,7 @@ pub view Bowl(at: Vector, coins: [Hour], rise: F64 = 0.0, has_lid: Bool = true) 
     <circle r="38" fill="#3f6fa8" stroke="#e9eef5" stroke-width="5"/>
     <circle r={26.0 + rise * 0.13} fill="#f4e3bd"/>
     if has_lid {
-      <circle r="30" fill="#e8edf0" stroke="#27487a" stroke-width="3"/>
-      <circle r="5" fill="#27487a"/>
-      for hour in hours.filter(it => coins.has(it)) {
-        <circle
-          transform={place(toward_hour(hour) * 20.0)}
-          r="6.5"
-          fill="#f0bd4a"
-          stroke="#9c6c14"
-          stroke-width="1.5"
-        />
-      }
+      <LidFace coins={coins}/>
     } else {
       for i in 1..9 {
         <circle

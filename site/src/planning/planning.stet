@@ -7,7 +7,7 @@ import ./floor { Floor }
 import ./setup
 import ./timing { Timing }
 
-pub view Planning() {
+pub view Planning(on.play) {
   live night = setup.current.night
   live coin_count = setup.current.coins.size
 
@@ -38,6 +38,9 @@ pub view Planning() {
         on.click={setup.clear()}
       >
         <Icon name={icons.eraser}/>
+      </button>
+      <button id="play" class="primary" on.click={on.play()}>
+        <Icon name={icons.play}/>"Play"
       </button>
     </div>
   </div>

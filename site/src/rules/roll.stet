@@ -126,3 +126,9 @@ pub fn Roll.pose_at(self, seconds: F64) -> Pose? {
   before = @poses[index]
   Pose { ..before, at: before.at.mix(after.at, ticks - F64(index)) }
 }
+
+// Everywhere that the lid has been after this many seconds.
+pub fn Roll.trail(self, seconds: F64) -> List<Vector> {
+  ticks = (seconds * F64(ticks_per_second) + 1.0).to_int_clamped(0, @poses.size)
+  @poses[..ticks].map(pose => pose.at)
+}

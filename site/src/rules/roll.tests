@@ -57,7 +57,7 @@ test "the roll ends at the pan, with the speed that's left as its knock" {
   expect roll.clatters.map(it => it.struck) == [:fixture(:pan)]
 
   // It covers about 610 units, so its speed is near the root of 240² - 2 × 20 × 610, which is 182.
-  expect roll.knock == 75 or roll.knock == 76
+  expect roll.knock == 76
 }
 
 data Move { utensil: Utensil, tick: u8, angle: Angle }

@@ -1,0 +1,65 @@
+import test_tabs { BrowserTab, css, open_tab, wait }
+import ../helpers { line, stack }
+
+with test_tabs
+
+// These four coins lift the lid at 4:00, and curl it into the pan three seconds later.
+fn on_air() -> BrowserTab {
+  tab = open_tab("/")
+  tab.set_frame_rate(10)
+  stack(tab, [2, 2, 2])
+  tab.click("Play")
+  tab
+}
+
+fn clock(tab: BrowserTab) -> Text { tab.texts(css(".scoreboard time"))[0] }
+
+test "the coverage goes from the rise to the rim, the roll and the replay" {
+  tab = on_air()
+  expect clock(tab) == "0:00" and tab.texts(css(".gauge text")) == ["0%"]
+  wait(12s)
+  expect clock(tab) == "3:59" and tab.texts(css(".gauge text")) == ["99%"]
+  expect tab.count(css(".screen .rim-coin")) == 4
+  wait(5s)
+  expect clock(tab) == "4:00" and tab.count(css(".baker.awake")) == 0
+  expect tab.texts(css(".figures dd")) == ["4:05", "–"]
+  wait(6s)
+  expect clock(tab) == "4:09" and tab.count(css(".baker.awake")) == 1
+  expect tab.texts(css(".figures dd")) == ["4:05", "76%"]
+
+  // The trail ends where the lid touches the pan, which is at (780, 340).
+  end = line(tab, ".trail").last() else panic("there's no trail")
+  expect 42.0 < (end.x - 780.0).hypot(end.y - 340.0) < 46.0
+  wait(2s)
+  expect tab.has_text(css(".scoreboard"), "Replay")
+}
+
+test "a pause holds the clock, and the time spent paused isn't made up" {
+  tab = on_air()
+  wait(3s)
+  tab.click("Pause")
+  held = clock(tab)
+  wait(1m)
+  expect clock(tab) == held
+  tab.click("Resume")
+  wait(1s)
+  expect held < clock(tab) < "1:30"
+}
+
+test "stopping keeps the arrangement, and the next broadcast starts from the top" {
+  tab = on_air()
+  tab.click("The roll")
+  expect clock(tab) == "4:00"
+  tab.press("ctrl+z")
+  tab.click("Stop and rearrange")
+  expect tab.is_visible("4 of 12")
+  tab.click("Play")
+  expect clock(tab) == "0:00"
+}
+
+test "a balanced lid has no roll to jump to" {
+  tab = open_tab("/")
+  stack(tab, [9])
+  tab.click("Play")
+  expect tab.texts(css(".segments button")) == ["The rise", "The rim"]
+}
