@@ -1,5 +1,7 @@
 // The stage of a night at which the player watches.
 import icons { Icon }
+import ../commentary/booth { LiveBooth }
+import ../commentary/script
 import ../pictures/rim { RimCamera }
 import ../rules/dough { clock_text }
 import ./floor_camera { FloorCamera }
@@ -13,6 +15,7 @@ pub view Broadcast(programme: Programme, on.finish, on.stop) {
   var seconds = 0.0
   var is_paused = false
   live shot = programme.shot(@seconds)
+  live cues = script.write(programme)
   live is_on_rim = @shot.segment == :rim
 
   task play {
@@ -42,6 +45,7 @@ pub view Broadcast(programme: Programme, on.finish, on.stop) {
       <time>"{clock_text(@shot.minute())}"</time>
     </p>
   </div>
+  <LiveBooth cues={@cues} seconds={@seconds}/>
   <div class="desk">
     <Gauges programme={programme} shot={@shot}/>
     <section class="monitor">

@@ -26,6 +26,10 @@ test "the coverage goes from the rise to the rim, the roll and the replay" {
   wait(6s)
   expect clock(tab) == "4:09" and tab.count(css(".baker.awake")) == 1
   expect tab.texts(css(".figures dd")) == ["4:05", "76%"]
+  expect tab.texts(css(".booth p")) == [
+    "She’s up, at 4:09. That’s 4 minutes after the peak.",
+    "Oh, that’s a proper clang. She won’t lie there long.",
+  ]
 
   // The trail ends where the lid touches the pan, which is at (780, 340).
   end = line(tab, ".trail").last() else panic("there's no trail")

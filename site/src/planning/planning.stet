@@ -1,5 +1,7 @@
 // The stage of a night at which the player arranges the kitchen.
 import icons { Icon }
+import ../commentary/booth { Booth }
+import ../commentary/phrases
 import ../rules/coins { max_coins }
 import ./dial { Dial }
 import ./drawer { Drawer }
@@ -12,6 +14,7 @@ pub view Planning(on.play) {
   live coin_count = setup.current.coins.size
 
   <div class="screen"><Floor/></div>
+  <Booth exchange={phrases.preview(@night)}/>
   <div class="desk">
     <section>
       <h2>

@@ -1,0 +1,110 @@
+// Fits the commentary to what happens in a broadcast.
+import ../coverage/programme { Programme, stirring_seconds }
+import ../rules/coins
+import ../rules/dough { Loaf, clock_text }
+import ../rules/roll { seconds_of }
+import ./phrases
+
+// Calls that are closer together than this couldn't be read.
+const breath_seconds = 0.7
+
+pub type Speaker = marjorie | desmond
+pub data Cue { at: F64, speaker: Speaker, words: Text }
+
+fn cue(at: F64, speaker: Speaker, words: Str) -> Cue { Cue { at, speaker, words } }
+
+// The lines vary from one arrangement to the next, but never between two runs of the same one.
+fn pick(lines: [Text], programme: Programme, salt: Size = 0) -> Text {
+  lines[
+    (programme.roll.poses.size + programme.arrangement.coins.sum(it => Int(it)) + salt) % lines.size
+  ]
+}
+
+// The whole commentary, in the order it's spoken.
+pub fn write(programme: Programme) -> List<Cue> {
+  if not programme.topples() { return build_up(programme) + stalemate(programme) }
+  build_up(programme) + play_by_play(programme) + aftermath(programme) + analysis(programme)
+}
+
+fn build_up(programme: Programme) -> List<Cue> {
+  night = programme.arrangement.night
+  stack = programme.arrangement.coins.size.with_noun("coin", "coins")
+  rim = programme.start_of(:rim)
+  tremble = match coins.topples_toward(programme.arrangement.coins) {
+    some(hour) => "We go to the rim. There’s a tremble… it’s leaning toward {hour} o’clock…"
+    none => "We go to the rim. It’s lifting… it’s lifting perfectly level…"
+  }
+
+  [
+    cue(
+      0.0,
+      :marjorie,
+      "{night.day} night, and a hush over the flagstones. {stack} on the lid, and the peak due at {clock_text(night.peak)}.",
+    ),
+    cue(4.5, :desmond, pick(phrases.memories, programme)),
+    cue(rim, :marjorie, tremble),
+    cue(rim + 2.5, :desmond, pick(phrases.rim_remarks, programme)),
+  ]
+}
+
+fn stalemate(programme: Programme) -> List<Cue> {
+  rim = programme.start_of(:rim)
+  [
+    cue(rim + 5.0, :marjorie, "And there it stays. With no heavy side, it has no reason to fall."),
+    cue(rim + 6.5, :desmond, "It’s simply wearing it, Marjorie. Like a hat."),
+  ]
+}
+
+fn play_by_play(programme: Programme) -> List<Cue> {
+  start = programme.start_of(:roll)
+  var cues: List<Cue> = [
+    cue(start, :marjorie, "And it’s away, at {clock_text(programme.lift_time())}."),
+  ]
+  for i, clatter in programme.roll.clatters {
+    at = start + seconds_of(clatter.tick)
+    is_final = clatter.struck is :fixture(:pan | :cat)
+    if is_final or at - cues[cues.size - 1].at >= breath_seconds {
+      cues.push(cue(at, :marjorie, pick(phrases.calls(clatter.struck), programme, salt: i)))
+    }
+  }
+
+  cues
+}
+
+table knock_remark(knock: Int?) -> Str {
+  none          => "No. It’s lying down. Not a whisper from the pan."
+  some(0..=30)  => "The merest kiss. That will take a while to sink in."
+  some(31..=70) => "A polite knock. She’ll come round in her own time."
+  else          => "Oh, that’s a proper clang. She won’t lie there long."
+}
+
+pub fn timing(loaf: Loaf) -> Text {
+  minutes = loaf.minutes_off().with_noun("minute", "minutes")
+  if loaf.minutes_late == 0 { return "on the very minute of the peak" }
+  if loaf.minutes_late < 0 { "{minutes} before the peak" } else { "{minutes} after the peak" }
+}
+
+fn aftermath(programme: Programme) -> List<Cue> {
+  landed = programme.start_of(:roll) + programme.roll.seconds()
+  waking = if programme.roll.knock is none {
+    "Eight o’clock, and it’s the removal van that wakes her."
+  } else {
+    "She’s up, at {clock_text(programme.wake_time())}. That’s {timing(programme.loaf())}."
+  }
+
+  [
+    cue(landed + 0.8, :desmond, knock_remark(programme.roll.knock)),
+    cue(landed + stirring_seconds, :marjorie, waking),
+  ]
+}
+
+fn analysis(programme: Programme) -> List<Cue> {
+  words = match programme.loaf().verdict() {
+    _ if programme.roll.knock is none => "This is as near as it came. You can see it wanting the pan. Wanting isn’t enough at this level."
+    :early => "Nothing wrong with the line, as you see. It has simply arrived before the bread."
+    :peak => "Watch it again. Head still, rim through the line. I’d put that beside anything from the rye seasons."
+    :late => "A handsome route, and all the while the dough was going over behind it. Cruel game."
+  }
+
+  [cue(programme.start_of(:replay) + 0.5, :desmond, words)]
+}

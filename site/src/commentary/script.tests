@@ -1,0 +1,23 @@
+import ../rules/arrangement { Arrangement, Plan }
+import ../rules/nights { Night }
+
+expect timing(Loaf { minutes_late: -1 }) == "1 minute before the peak"
+expect timing(Loaf { minutes_late: 12 }) == "12 minutes after the peak"
+
+test "the lines come in order, and all before the broadcast ends" (night: Night, plan: Plan) {
+  programme = Programme(Arrangement(night, plan: plan))
+  cues = write(programme)
+  for i in 1..cues.size { expect cues[i - 1].at <= cues[i].at < programme.length() }
+}
+
+test "Marjorie gives the true times" {
+  said =
+    write(Programme(Arrangement(:monday, plan: Plan { coins: [2, 2, 2, 3] }))).map(it => it.words)
+  expect said.has("And it’s away, at 4:00.")
+  expect said.has("She’s up, at 4:09. That’s 4 minutes after the peak.")
+}
+
+test "a miss is called as a miss" {
+  said = write(Programme(Arrangement(:monday, plan: Plan { coins: [9] }))).map(it => it.words)
+  expect said.has("Eight o’clock, and it’s the removal van that wakes her.")
+}
