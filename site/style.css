@@ -64,6 +64,10 @@ h1 em { color: var(--crust); }
 .advice { font-size: 0.8rem; text-align: center; }
 .rise-chart { display: block; width: 100%; }
 
+.desk > .report { gap: 0.75rem; padding: 1.1rem; outline: none; font-size: 0.95rem; }
+.desk > .report h2 { font-size: 1.9rem; line-height: 1; }
+.report > small { color: var(--dim); letter-spacing: 0.12em; text-transform: uppercase; }
+
 .figures { display: flex; justify-content: space-between; margin: 0; }
 .figures div { display: flex; align-items: baseline; gap: 0.5rem; }
 .figures dt { color: var(--dim); font-size: 0.8rem; font-weight: 400; }

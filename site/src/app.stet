@@ -4,6 +4,7 @@ import widgets/tooltips
 import ./coverage/broadcast { Broadcast }
 import ./game
 import ./keys
+import ./morning/morning { Morning }
 import ./planning/planning { Planning }
 import ./planning/setup
 import ./rules/nights { Night }
@@ -25,11 +26,17 @@ view Page() {
     <main>
       <tabs.Panel id="week" class="set">
         match game.stage {
-          :planning => <Planning on.play={game.play()}/>
+          :planning => <Planning track={game.track} on.play={game.play()}/>
           :on_air(programme) => <Broadcast
             programme={programme}
-            on.finish={game.rearrange()}
+            on.finish={game.cut_loaf(programme)}
             on.stop={game.rearrange()}
+          />
+          :morning(programme) => <Morning
+            programme={programme}
+            on.rearrange={game.rearrange()}
+            on.watch={game.play()}
+            on.advance={game.advance()}
           />
         }
       </tabs.Panel>

@@ -16,3 +16,8 @@ pub fn line(tab: BrowserTab, selector: Str) -> List<Vector> {
 
 // Moves the pointer to a place on the kitchen floor.
 pub fn point_to(tab: BrowserTab, x: F64, y: F64) { tab.point_at(css("#floor"), x, y) }
+
+pub fn bake(tab: BrowserTab) {
+  tab.click("Play")
+  tab.click("Skip to the loaf")
+}

@@ -1,4 +1,5 @@
 // What the commentators have to say. Marjorie calls the play, and Desmond remembers.
+import ../rules/dough { Verdict }
 import ../rules/nights { Night }
 import ../rules/roll { Struck }
 
@@ -68,4 +69,31 @@ pub table calls(struck: Struck) -> List<Text> {
   :fixture(:pan)   => ["The pan!", "And there’s the copper!"]
   :fixture(:cat)   => ["Oh, dear. It’s found the cat."]
   :fixture(thing)  => ["Into the {thing.label}…", "It’s caught the {thing.label}…"]
+}
+
+pub fn review(night: Night, verdict: Verdict) -> Exchange {
+  match verdict {
+    :early => Exchange(
+      "Small, pale and tight in the crumb. It had more to give, and no time to give it.",
+      "It will make somebody a very good doorstop. And they are moving house.",
+    )
+    :late => Exchange(
+      "It rose, it waited, and it sat back down. Flat, grey, and rather sour.",
+      "One could call it a focaccia. But one would know, Marjorie. One would know.",
+    )
+    :peak => Exchange(
+      "Tall, open in the crumb, and just look at that ear. You can hear the crust singing.",
+      tribute(night),
+    )
+  }
+}
+
+table tribute(night: Night) -> Str {
+  :monday    => "She thinks she woke by herself. It would never dream of telling her."
+  :tuesday   => "That one’s for the postman. Thirty years, and he has never had to ask."
+  :wednesday => "Shaped on top of a box marked TINS, and you would never know."
+  :thursday  => "There’s a queue outside, you know. Word has got round about Sunday."
+  :friday    => "Mixed by hand, like the very first one. I had something in my eye then, too."
+  :saturday  => "One more, old friend. Just the one more."
+  :sunday    => "She isn’t selling this one. She has sat down on a box, and she’s buttering the end."
 }

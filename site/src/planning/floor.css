@@ -1,4 +1,5 @@
 polyline { fill: none; stroke-linecap: round; stroke-linejoin: round; pointer-events: none; }
+.track { stroke: #f6efdf22; stroke-width: 9; }
 .chalk { stroke: var(--flour); stroke-width: 4; stroke-dasharray: 1 11; animation: march 0.9s linear infinite; }
 
 @keyframes march { to { stroke-dashoffset: -12; } }

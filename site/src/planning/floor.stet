@@ -11,7 +11,7 @@ import ../rules/pieces { Piece, half_length }
 import ./hand
 import ./setup
 
-pub view Floor() {
+pub view Floor(track: [Vector]) {
   live night = setup.current.night
   live room = kitchen.on(@night)
   live chalk = forecast.chalk_line(roll.run(hand.preview))
@@ -24,6 +24,7 @@ pub view Floor() {
     on.pointerdown={hand.select(none)}
   >
     <Room night={@night}/>
+    <polyline class="track" points={points(track)}/>
     <Pan at={@room.pan}/>
     <Baker at={@room.chair}/>
     <Bowl at={@room.bowl} coins={setup.current.coins}/>

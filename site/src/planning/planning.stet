@@ -3,17 +3,18 @@ import icons { Icon }
 import ../commentary/booth { Booth }
 import ../commentary/phrases
 import ../rules/coins { max_coins }
+import ../rules/geometry { Vector }
 import ./dial { Dial }
 import ./drawer { Drawer }
 import ./floor { Floor }
 import ./setup
 import ./timing { Timing }
 
-pub view Planning(on.play) {
+pub view Planning(track: [Vector], on.play) {
   live night = setup.current.night
   live coin_count = setup.current.coins.size
 
-  <div class="screen"><Floor/></div>
+  <div class="screen"><Floor track={track}/></div>
   <Booth exchange={phrases.preview(@night)}/>
   <div class="desk">
     <section>

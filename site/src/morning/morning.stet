@@ -1,0 +1,78 @@
+// The stage of a night at which the loaf is cut.
+import icons { Icon }
+import ../commentary/booth { Booth }
+import ../commentary/phrases
+import ../commentary/script { timing }
+import ../coverage/programme { Programme }
+import ../pictures/rise_chart { RiseChart }
+import ../rules/dough { Verdict, clock_text }
+import ./breakfast { Breakfast }
+
+table headline(verdict: Verdict) -> Str {
+  :early => "She woke early"
+  :peak  => "She woke at the peak"
+  :late  => "She woke late"
+}
+
+fn advice(programme: Programme) -> Str {
+  if not programme.topples() { return "The lid never fell. Make one side of it heavier." }
+  if programme.roll.knock is none {
+    return "The lid missed the pan. Its track is still in the flour, to steer by."
+  }
+
+  match programme.loaf().verdict() {
+    :early => "Add a coin, or slow the lid for a softer knock."
+    :late => "Take a coin off, or reach the pan with more speed."
+    :peak if programme.loaf().has_rosette() => "Within a minute, and that earns a rosette."
+    :peak => "The night is won. For a rosette, wake her within a minute of the peak."
+  }
+}
+
+pub view Morning(programme: Programme, on.rearrange, on.watch, on.advance) {
+  live night = programme.arrangement.night
+  live loaf = programme.loaf()
+
+  <div class="screen"><Breakfast baked={@loaf}/></div>
+  <Booth exchange={phrases.review(@night, @loaf.verdict())}/>
+  <div class="desk">
+    <section class="report" tabindex="-1" autofocus>
+      <small>"{@night.day}’s loaf"</small>
+      <h2 class={@loaf.verdict().name}>{headline(@loaf.verdict())}</h2>
+      <p class="timing">"She was up {timing(@loaf)}."</p>
+      <RiseChart peak={@night.peak} from={programme.wake_time()} to={programme.wake_time()}/>
+      <Scorecard programme={programme}/>
+      <p>{advice(programme)}</p>
+    </section>
+    <div class="controls">
+      <button
+        class="icon"
+        aria-label="Watch it again"
+        data-tip="Watch it again"
+        on.click={on.watch()}
+      >
+        <Icon name={icons.tv}/>
+      </button>
+      if @loaf.verdict() == :peak {
+        <button on.click={on.rearrange()}>"Rearrange"</button>
+        <button class="primary" on.click={on.advance()}>
+          if @night.next() is some(next) { "On to {next.day}" } else { "Sign off" }
+        </button>
+      } else {
+        <button class="primary" on.click={on.rearrange()}>"Try again"</button>
+      }
+    </div>
+  </div>
+}
+
+view Scorecard(programme: Programme) {
+  <dl class="scorecard">
+    <dt>"Lid lifted"</dt><dd>{clock_text(programme.lift_time())}</dd>
+    <dt>"Knock on the pan"</dt>
+    <dd>
+      if programme.roll.knock is some(knock) { "{knock}%" } else { "none" }
+    </dd>
+    <dt>"Baker woke"</dt><dd class="lit">{clock_text(programme.wake_time())}</dd>
+    <dt>"Dough peaked"</dt><dd class="peak">{clock_text(programme.arrangement.night.peak)}</dd>
+    <dt>"Height of the loaf"</dt><dd>"{programme.loaf().height()} mm"</dd>
+  </dl>
+}
