@@ -33,7 +33,8 @@ h1 { margin: 0 auto 0 0; font-size: 1.65rem; font-weight: 400; }
 h1 em { color: var(--crust); }
 
 [role="tablist"] { gap: 2px; margin: 0; border: 0; box-shadow: none; }
-[role="tab"] { margin: 0; padding: 0.25rem 0.6rem; border: 0; border-radius: 0.5rem; box-shadow: none; }
+.trophy { width: 1.9rem; height: 1.1rem; }
+[role="tab"] { display: grid; justify-items: center; gap: 0; height: auto; font-size: 0.78rem; margin: 0; padding: 0.25rem 0.6rem; border: 0; border-radius: 0.5rem; box-shadow: none; }
 [role="tab"][aria-selected="true"] { background: var(--raised); color: var(--crust); }
 
 /* Every stage of a night has a screen, the commentary below it, and a desk at the side. */

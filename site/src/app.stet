@@ -6,22 +6,13 @@ import ./game
 import ./keys
 import ./morning/morning { Morning }
 import ./planning/planning { Planning }
-import ./planning/setup
-import ./rules/nights { Night }
+import ./week { Week }
 
 view Page() {
   <div class="studio dark" on.keydown={if game.stage is :planning { keys.press(event) }}>
     <header>
       <h1>"The Old Starter’s " <em>"Last Season"</em></h1>
-      <tabs.Tabs
-        id="week"
-        aria-label="Nights"
-        items={Night.all}
-        selected={setup.current.night}
-        on.select={game.open(value)}
-      >
-        view label(choice) { {choice.day[..3]} }
-      </tabs.Tabs>
+      <Week/>
     </header>
     <main>
       <tabs.Panel id="week" class="set">

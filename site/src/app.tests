@@ -1,10 +1,76 @@
-import test_tabs { css, open_tab }
+import json
+import test_tabs { BrowserTab, css, open_tab }
+import ./helpers { bake, night_tab, stack, tonight }
+import ./rules/dough { Loaf }
+import ./rules/nights { Night }
+import ./rules/season { Season }
 
 with test_tabs
+
+fn win_monday(tab: BrowserTab) {
+  stack(tab, [2, 2, 2])
+  bake(tab)
+}
 
 test "the week begins with only the clock packed, and ends among boxes" {
   tab = open_tab("/")
   expect tab.texts(css(".carton")) == ["CLOCK"]
-  tab.click("Sun")
+  six_wins = Season { best: Map.of(Night.all[..6], night => (night, Loaf { minutes_late: 0 })) }
+  tab.store(:local, "season", json.encode(six_wins))
+  tab.click(night_tab("Sun"))
   expect tab.count(css(".carton")) == 15 and tab.count(css(".bare-patch")) == 6
+  expect tab.texts(css(".slot small")) == ["1 left", "packed", "1 left", "packed"]
+}
+
+test "a night opens when the one before is won, and a worse try doesn't close it" {
+  tab = open_tab("/")
+  bake(tab)
+  expect tab.is_disabled(night_tab("Tue"))
+  tab.click("Try again")
+  win_monday(tab)
+  tab.click("Rearrange")
+  tab.click("Clear everything")
+  bake(tab)
+  tab.reload()
+  expect tonight(tab) == "Tue" and tab.is_disabled(night_tab("Wed"))
+}
+
+test "each night's arrangement outlasts a reload, and Undo stays within the night" {
+  tab = open_tab("/")
+  win_monday(tab)
+  tab.click("On to Tuesday")
+  expect tab.is_disabled("Undo")
+  tab.click("Lay out a spoon")
+  stack(tab, [6, 6])
+  tab.click("Undo")
+  tab.reload()
+  expect tab.is_visible("2 of 12") and tab.count(css(".piece")) == 1
+  tab.click(night_tab("Mon"))
+  expect tab.is_visible("4 of 12") and tab.count(css(".piece")) == 0
+}
+
+test "a loss in one tab doesn't erase a win that another made meanwhile" {
+  (first, second) = (open_tab("/"), open_tab("/"))
+  second.click("Play")
+  win_monday(first)
+  second.click("Skip to the loaf")
+  expect second.is_visible("She woke early")
+  first.reload()
+  expect tonight(first) == "Tue"
+}
+
+test "a save that can't be read gives a fresh season" {
+  tab = open_tab("/")
+  tab.store(:local, "season", "crumbs")
+  tab.reload()
+  expect tonight(tab) == "Mon" and tab.is_visible("1 of 12")
+}
+
+test "the week can be played on when nothing can be saved" {
+  tab = open_tab("/")
+  tab.set_storage_full(true)
+  win_monday(tab)
+  expect not tab.is_disabled(night_tab("Tue"))
+  tab.click("On to Tuesday")
+  expect tonight(tab) == "Tue"
 }

@@ -1,9 +1,9 @@
 // Which stage of which night the page is showing.
 import ./coverage/programme { Programme }
 import ./planning/setup
-import ./rules/arrangement { Arrangement }
 import ./rules/geometry { Vector }
 import ./rules/nights { Night }
+import ./saved
 
 pub type Stage = planning | on_air(Programme) | morning(Programme)
 
@@ -13,9 +13,10 @@ pub var stage = Stage.planning
 pub var track: List<Vector> = []
 
 pub fn open(night: Night) {
-  setup.open(Arrangement(night))
-  @track = []
   @stage = :planning
+  if night == setup.current.night { return }
+  setup.open(saved.week.arrangement(night))
+  @track = []
 }
 
 pub fn play() { @stage = :on_air(Programme(setup.current)) }
@@ -23,6 +24,7 @@ pub fn rearrange() { @stage = :planning }
 
 pub fn cut_loaf(programme: Programme) {
   @track = programme.roll.poses.map(pose => pose.at)
+  saved.keep_loaf(programme.arrangement.night, programme.loaf())
   @stage = :morning(programme)
 }
 

@@ -21,3 +21,6 @@ pub fn bake(tab: BrowserTab) {
   tab.click("Play")
   tab.click("Skip to the loaf")
 }
+
+pub fn night_tab(day: Str) -> Text { css("[role=tab]", text: day) }
+pub fn tonight(tab: BrowserTab) -> Text { tab.texts(css("[role=tab][aria-selected=true]"))[0] }

@@ -1,9 +1,10 @@
 // The arrangement that the player is working on.
 import extra/undo
-import ../rules/arrangement { Arrangement, Plan }
+import ../rules/arrangement { Arrangement }
 import ../rules/coins { Hour }
+import ../saved
 
-pub var current = Arrangement(:monday, plan: Plan { coins: [3] })
+pub var current = saved.week.arrangement(saved.week.tonight())
 var history = undo.History<Arrangement>.new()
 
 pub live can_undo = @history.can_undo()
@@ -18,9 +19,13 @@ pub fn change_to(next: Arrangement) {
   if next == @current { return }
   @history.record(@current)
   @current = next
+  saved.keep_plan(next)
 }
 
-pub fn take_back() { @history.undo(edit @current) }
+pub fn take_back() {
+  if @history.undo(edit @current) { saved.keep_plan(@current) }
+}
+
 pub fn clear() { change_to(Arrangement(@current.night)) }
 
 pub fn add_coin(hour: Hour) {

@@ -1,4 +1,5 @@
 // The dough's night, and the loaf that comes of it. Times are in minutes after midnight.
+import json { Json }
 import ./coins { CoinCount, lift_time }
 
 // If nothing else wakes the baker, the removal van does, at eight.
@@ -29,6 +30,7 @@ pub fn wake_time(coins: CoinCount, knock: Knock?) -> Int {
 
 // `minutes_late` is how long after the peak she woke, and is negative if she was early.
 pub data Loaf { minutes_late: Int } where -van_time <= minutes_late <= van_time
+pub Loaf is Json
 
 pub fn bake(peak: Peak, coins: CoinCount, knock: Knock?) -> Loaf {
   spec woke = wake_time(coins, knock)

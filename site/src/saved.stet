@@ -1,0 +1,15 @@
+// The season, kept in the browser and shared by its tabs.
+import storage
+import ./rules/arrangement { Arrangement }
+import ./rules/dough { Loaf }
+import ./rules/nights { Night }
+import ./rules/season { Season }
+
+live slot = storage.slot("season", Season {})
+pub live week = @slot.value
+
+pub fn keep_plan(arrangement: Arrangement) {
+  @slot.change(it => it.plans[arrangement.night] = arrangement.plan())
+}
+
+pub fn keep_loaf(night: Night, loaf: Loaf) { @slot.change(it => it.record(night, loaf)) }
