@@ -83,7 +83,13 @@ h1 em { color: var(--crust); }
 .controls button { height: 2.75rem; min-width: 2.75rem; border: 1px solid var(--line); border-radius: 0.7rem; background: var(--raised); }
 .controls button:not(.icon) { flex: 1 1 auto; }
 .controls button:enabled:hover { filter: brightness(1.15); }
-.controls .primary { border: 0; background: var(--crust); color: #2a1c05; font-size: 1rem; font-weight: 700; }
+.controls button.primary { flex-grow: 3; border: 0; background: var(--crust); color: #2a1c05; font-size: 1rem; font-weight: 700; }
+
+.controls.wrapping { flex-wrap: wrap; }
+
+dialog { width: min(36rem, 100vw - 2rem); border: 1px solid var(--line); border-radius: 0.9rem; background: var(--panel); color: var(--flour); }
+dialog h2 { font: 1.6rem var(--serif); }
+.quote { color: var(--flour); font: italic 1.2rem / 1.4 var(--serif); }
 
 .toasts { --toasts-inset: auto auto 1rem 1rem; }
 

@@ -7,10 +7,12 @@ import ../rules/geometry { Vector }
 import ./dial { Dial }
 import ./drawer { Drawer }
 import ./floor { Floor }
+import ./hint { Hint }
 import ./setup
 import ./timing { Timing }
 
 pub view Planning(track: [Vector], on.play) {
+  var shows_hint = false
   live night = setup.current.night
   live coin_count = setup.current.coins.size
 
@@ -43,9 +45,11 @@ pub view Planning(track: [Vector], on.play) {
       >
         <Icon name={icons.eraser}/>
       </button>
+      <button on.click={@shows_hint = true}><Icon name={icons.lightbulb}/>"Hint"</button>
       <button id="play" class="primary" on.click={on.play()}>
         <Icon name={icons.play}/>"Play"
       </button>
     </div>
   </div>
+  if @shows_hint { <Hint on.close={@shows_hint = false}/> }
 }
