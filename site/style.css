@@ -69,6 +69,11 @@ h1 em { color: var(--crust); }
 .desk > .report h2 { font-size: 1.9rem; line-height: 1; }
 .report > small { color: var(--dim); letter-spacing: 0.12em; text-transform: uppercase; }
 
+.scorecard { display: grid; grid-template-columns: 1fr auto; gap: 0; margin: 0; }
+.scorecard > * { margin: 0; padding-block: 0.6rem; border-bottom: 1px solid var(--line); }
+.scorecard dt { font-size: inherit; color: var(--dim); font-weight: 400; }
+.scorecard dd { font-weight: 700; text-align: right; font-variant-numeric: tabular-nums; }
+
 .figures { display: flex; justify-content: space-between; margin: 0; }
 .figures div { display: flex; align-items: baseline; gap: 0.5rem; }
 .figures dt { color: var(--dim); font-size: 0.8rem; font-weight: 400; }
@@ -94,9 +99,11 @@ dialog h2 { font: 1.6rem var(--serif); }
 .toasts { --toasts-inset: auto auto 1rem 1rem; }
 
 .breathing { animation: breathe 2.4s ease-in-out infinite alternate; }
+.jar { animation: arrive 0.7s ease-out; }
 .embers { animation: flicker 1.7s ease-in-out infinite alternate; }
 .snore { font-family: var(--serif); font-style: italic; animation: flicker 1.5s ease-in-out infinite alternate; }
 
+@keyframes arrive { from { opacity: 0; translate: 0 -24px; } }
 @keyframes breathe { to { scale: 1.04; } }
 @keyframes flicker { to { opacity: 0.45; } }
 

@@ -5,7 +5,9 @@ import ./coverage/broadcast { Broadcast }
 import ./game
 import ./keys
 import ./morning/morning { Morning }
+import ./morning/sign_off { SignOff }
 import ./planning/planning { Planning }
+import ./saved
 import ./week { Week }
 
 view Page() {
@@ -29,6 +31,7 @@ view Page() {
             on.watch={game.play()}
             on.advance={game.advance()}
           />
+          :signing_off => <SignOff week={saved.week} on.revisit={game.open(:monday)}/>
         }
       </tabs.Panel>
     </main>

@@ -5,7 +5,7 @@ import ./rules/geometry { Vector }
 import ./rules/nights { Night }
 import ./saved
 
-pub type Stage = planning | on_air(Programme) | morning(Programme)
+pub type Stage = planning | on_air(Programme) | morning(Programme) | signing_off
 
 pub var stage = Stage.planning
 
@@ -28,4 +28,6 @@ pub fn cut_loaf(programme: Programme) {
   @stage = :morning(programme)
 }
 
-pub fn advance() { open(setup.current.night.next() else return) }
+pub fn advance() {
+  if setup.current.night.next() is some(next) { open(next) } else { @stage = :signing_off }
+}
