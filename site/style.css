@@ -32,6 +32,9 @@ html, body { background: var(--night); color: var(--flour); }
 h1 { margin: 0 auto 0 0; font-size: 1.65rem; font-weight: 400; }
 h1 em { color: var(--crust); }
 
+.switches { display: flex; gap: 0.15rem; }
+.switches [aria-pressed="true"] { background: var(--raised); color: var(--crust); }
+
 [role="tablist"] { gap: 2px; margin: 0; border: 0; box-shadow: none; }
 .trophy { width: 1.9rem; height: 1.1rem; }
 [role="tab"] { display: grid; justify-items: center; gap: 0; height: auto; font-size: 0.78rem; margin: 0; padding: 0.25rem 0.6rem; border: 0; border-radius: 0.5rem; box-shadow: none; }

@@ -3,19 +3,16 @@ import widgets/toasts
 import widgets/tooltips
 import ./coverage/broadcast { Broadcast }
 import ./game
+import ./header { Header }
 import ./keys
 import ./morning/morning { Morning }
 import ./morning/sign_off { SignOff }
 import ./planning/planning { Planning }
 import ./saved
-import ./week { Week }
 
 view Page() {
   <div class="studio dark" on.keydown={if game.stage is :planning { keys.press(event) }}>
-    <header>
-      <h1>"The Old Starter’s " <em>"Last Season"</em></h1>
-      <Week/>
-    </header>
+    <Header/>
     <main>
       <tabs.Panel id="week" class="set">
         match game.stage {

@@ -1,5 +1,6 @@
 // Which stage of which night the page is showing.
 import ./coverage/programme { Programme }
+import ./coverage/sound
 import ./planning/setup
 import ./rules/geometry { Vector }
 import ./rules/nights { Night }
@@ -12,22 +13,31 @@ pub var stage = Stage.planning
 // Where the lid went on tonight's last run.
 pub var track: List<Vector> = []
 
+fn cut_to(next: Stage) {
+  sound.hush()
+  @stage = next
+}
+
 pub fn open(night: Night) {
-  @stage = :planning
+  cut_to(:planning)
   if night == setup.current.night { return }
   setup.open(saved.week.arrangement(night))
   @track = []
 }
 
-pub fn play() { @stage = :on_air(Programme(setup.current)) }
-pub fn rearrange() { @stage = :planning }
+pub fn play() {
+  sound.warm_up()
+  cut_to(:on_air(Programme(setup.current)))
+}
+
+pub fn rearrange() { cut_to(:planning) }
 
 pub fn cut_loaf(programme: Programme) {
   @track = programme.roll.poses.map(pose => pose.at)
   saved.keep_loaf(programme.arrangement.night, programme.loaf())
-  @stage = :morning(programme)
+  cut_to(:morning(programme))
 }
 
 pub fn advance() {
-  if setup.current.night.next() is some(next) { open(next) } else { @stage = :signing_off }
+  if setup.current.night.next() is some(next) { open(next) } else { cut_to(:signing_off) }
 }

@@ -7,9 +7,13 @@ import ../rules/dough { clock_text }
 import ./floor_camera { FloorCamera }
 import ./gauges { Gauges }
 import ./programme { Programme, Segment }
+import ./sound
 
 // A hidden tab gets no frames, so a long gap between two only counts for this much.
 const longest_frame_ms = 250.0
+
+// A line takes longer to say than to read, so voices slow everything before the topple.
+const spoken_pace = 0.6
 
 pub view Broadcast(programme: Programme, on.finish, on.stop) {
   var seconds = 0.0
@@ -18,13 +22,37 @@ pub view Broadcast(programme: Programme, on.finish, on.stop) {
   live cues = script.write(programme)
   live is_on_rim = @shot.segment == :rim
 
+  fn advance(elapsed: F64) {
+    before = @seconds
+    @seconds += if sound.has_voices and @shot.rolled is none {
+      elapsed * spoken_pace
+    } else {
+      elapsed
+    }
+
+    sound.follow(programme.roll, programme.shot(before), @shot)
+    for cue in @cues {
+      if before <= cue.at < @seconds { sound.speak(cue) }
+    }
+  }
+
+  fn jump_to(segment: Segment) {
+    sound.hush()
+    @seconds = programme.start_of(segment)
+  }
+
+  fn toggle_pause() {
+    sound.hush()
+    @is_paused = not @is_paused
+  }
+
   task play {
     run while not @is_paused
 
     var last_frame = await Window.next_frame()
     while @seconds < programme.length() {
       now = await Window.next_frame()
-      @seconds += min(now - last_frame, longest_frame_ms) / 1000.0
+      advance(min(now - last_frame, longest_frame_ms) / 1000.0)
       last_frame = now
     }
 
@@ -60,11 +88,7 @@ pub view Broadcast(programme: Programme, on.finish, on.stop) {
     </section>
     <div class="segments" role="group" aria-label="Jump to">
       for segment in Segment.all.filter(it => programme.length_of(it) > 0.0) {
-        <button
-          class="plain"
-          aria-pressed={segment == @shot.segment}
-          on.click={@seconds = programme.start_of(segment)}
-        >
+        <button class="plain" aria-pressed={segment == @shot.segment} on.click={jump_to(segment)}>
           {segment.label}
           <span style.width="{100.0 * programme.progress(segment, @seconds)}%"></span>
         </button>
@@ -83,7 +107,7 @@ pub view Broadcast(programme: Programme, on.finish, on.stop) {
         class="icon"
         autofocus
         aria-label={if @is_paused { "Resume" } else { "Pause" }}
-        on.click={@is_paused = not @is_paused}
+        on.click={toggle_pause()}
       >
         <Icon name={if @is_paused { icons.play } else { icons.pause }}/>
       </button>

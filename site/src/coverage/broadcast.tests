@@ -67,3 +67,14 @@ test "a balanced lid has no roll to jump to" {
   tab.click("Play")
   expect tab.texts(css(".segments button")) == ["The rise", "The rim"]
 }
+
+test "the choice of sound is kept, and a spoken broadcast runs to its end" {
+  tab = open_tab("/")
+  tab.click("Spoken commentary")
+  tab.reload()
+  expect tab.attribute("Spoken commentary", "aria-pressed") == "true"
+  tab.set_frame_rate(5)
+  tab.click("Play")
+  wait(45s)
+  expect tab.is_visible("She woke early")
+}

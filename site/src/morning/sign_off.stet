@@ -1,6 +1,7 @@
 // The end of the last broadcast.
 import ../commentary/booth { LiveBooth }
 import ../commentary/script { Cue }
+import ../coverage/sound
 import ../pictures/loaf { LoafPicture, Rosette }
 import ../rules/nights { Night }
 import ../rules/season { Season }
@@ -51,7 +52,8 @@ pub view SignOff(week: Season, on.revisit) {
   var seconds = 0.0
 
   task speak {
-    while farewell.any(cue => cue.at > @seconds) {
+    while farewell.any(cue => cue.at >= @seconds) {
+      if farewell.first_where(it => it.at == @seconds) is some(due) { sound.speak(due) }
       await sleep(1s)
       @seconds += 1.0
     }

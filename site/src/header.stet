@@ -1,0 +1,31 @@
+// The title, the week and the switches.
+import icons { Icon }
+import ./coverage/sound
+import ./week { Week }
+
+pub view Header() {
+  <header>
+    <h1>"The Old Starter’s " <em>"Last Season"</em></h1>
+    <Week/>
+    <div class="switches">
+      <button
+        class="icon ghost"
+        aria-label="Clatter"
+        data-tip="Clatter"
+        aria-pressed={sound.has_clatter}
+        on.click={sound.toggle_clatter()}
+      >
+        <Icon name={if sound.has_clatter { icons.volume_2 } else { icons.volume_x }}/>
+      </button>
+      <button
+        class="icon ghost"
+        aria-label="Spoken commentary"
+        data-tip="Spoken commentary"
+        aria-pressed={sound.has_voices}
+        on.click={sound.toggle_voices()}
+      >
+        <Icon name={if sound.has_voices { icons.mic } else { icons.mic_off }}/>
+      </button>
+    </div>
+  </header>
+}
