@@ -60,10 +60,26 @@ h1 em { color: var(--crust); }
 
 .screen > svg { display: block; width: 100%; }
 
+.fixture {
+  position: absolute;
+  bottom: 0;
+  left: 50%;
+  margin: 0;
+  padding: 0.1em 1em;
+  translate: -50%;
+  border-radius: 0.6em 0.6em 0 0;
+  background: #121627;
+  font: italic clamp(0.7rem, 1.25vw, 1.1rem) var(--serif);
+  white-space: nowrap;
+  pointer-events: none;
+}
+
+.fixture b { margin-right: 0.8em; color: var(--crust); font: 700 0.72em var(--font-sans); letter-spacing: 0.1em; text-transform: uppercase; }
+
 .desk { grid-area: desk; display: flex; flex-direction: column; gap: 0.6rem; min-width: 0; }
 .desk > section { display: grid; gap: 0.35rem; padding: 0.7rem 0.85rem; border-radius: 0.9rem; background: var(--panel); }
 .desk p { margin: 0; }
-.desk h2 { display: flex; justify-content: space-between; align-items: baseline; margin: 0; font-size: 1.15rem; font-weight: 400; }
+.desk h2 { display: flex; justify-content: space-between; align-items: baseline; margin: 0; font: 1.2rem var(--serif); }
 .desk h2 small { color: var(--dim); font: 0.8rem var(--font-sans); }
 .advice { font-size: 0.8rem; text-align: center; }
 .rise-chart { display: block; width: 100%; }
@@ -109,6 +125,31 @@ dialog h2 { font: 1.6rem var(--serif); }
 @keyframes arrive { from { opacity: 0; translate: 0 -24px; } }
 @keyframes breathe { to { scale: 1.04; } }
 @keyframes flicker { to { opacity: 0.45; } }
+
+@media (max-height: 46rem) and (min-width: 56rem) {
+  .desk { --dial-size: 0.85rem; gap: 0.45rem; }
+  .desk > section { gap: 0.2rem; padding-block: 0.5rem; }
+}
+
+@media (max-width: 56rem) {
+  .studio { padding-inline: 0.5rem; }
+  h1 { font-size: clamp(1.1rem, 5vw, 1.65rem); }
+  .studio > header { column-gap: 0.25rem; }
+  [role="tablist"] { order: 1; width: 100%; }
+  [role="tab"] { flex: 1; padding-inline: 0; }
+  .set { display: flex; flex-direction: column; gap: 0.5rem; }
+  .desk { --dial-size: 1.15rem; display: contents; }
+
+  /* The drawer stays next to the floor, and Play stays in reach. */
+  .screen, .drawer { order: -1; }
+  .desk > .controls { position: sticky; bottom: 0; padding-block: 0.5rem; background: var(--night); }
+}
+
+/* The floor stays in sight while the coins below it are being stacked. */
+@media (max-width: 56rem) and (max-aspect-ratio: 2 / 3) {
+  .screen { position: sticky; top: 0; z-index: 2; }
+  html { scroll-padding: 64vw 0 4rem; }
+}
 
 @media (prefers-reduced-motion: reduce) {
   * { animation: none !important; }

@@ -74,3 +74,20 @@ test "the week can be played on when nothing can be saved" {
   tab.click("On to Tuesday")
   expect tonight(tab) == "Tue"
 }
+
+test "the laws open and close" {
+  tab = open_tab("/")
+  tab.click("How to play")
+  expect tab.has_text(css("dialog"), "within 8 minutes")
+  tab.click("Quiet, please")
+  expect tab.count(css("dialog")) == 0
+}
+
+test "every stage fits a phone" {
+  tab = open_tab("/")
+  tab.resize(360, 740)
+  for step in ["Play", "Skip to the loaf", "Try again"] {
+    tab.click(step)
+    expect not tab.overflows_horizontally(css("html"))
+  }
+}

@@ -1,9 +1,12 @@
 // The title, the week and the switches.
 import icons { Icon }
 import ./coverage/sound
+import ./help { Help }
 import ./week { Week }
 
 pub view Header() {
+  var shows_help = false
+
   <header>
     <h1>"The Old Starter’s " <em>"Last Season"</em></h1>
     <Week/>
@@ -26,6 +29,15 @@ pub view Header() {
       >
         <Icon name={if sound.has_voices { icons.mic } else { icons.mic_off }}/>
       </button>
+      <button
+        class="icon ghost"
+        aria-label="How to play"
+        data-tip="How to play"
+        on.click={@shows_help = true}
+      >
+        <Icon name={icons.circle_question_mark}/>
+      </button>
     </div>
   </header>
+  if @shows_help { <Help on.close={@shows_help = false}/> }
 }

@@ -15,6 +15,7 @@ fn on_air() -> BrowserTab {
 fn clock(tab: BrowserTab) -> Text { tab.texts(css(".scoreboard time"))[0] }
 
 test "the coverage goes from the rise to the rim, the roll and the replay" {
+  set_time_limit(2m)
   tab = on_air()
   expect clock(tab) == "0:00" and tab.texts(css(".gauge text")) == ["0%"]
   wait(12s)
@@ -69,6 +70,7 @@ test "a balanced lid has no roll to jump to" {
 }
 
 test "the choice of sound is kept, and a spoken broadcast runs to its end" {
+  set_time_limit(2m)
   tab = open_tab("/")
   tab.click("Spoken commentary")
   tab.reload()

@@ -24,7 +24,7 @@ fn advice(programme: Programme) -> Str {
     :early => "Add a coin, or slow the lid for a softer knock."
     :late => "Take a coin off, or reach the pan with more speed."
     :peak if programme.loaf().has_rosette() => "Within a minute, and that earns a rosette."
-    :peak => "The night is won. For a rosette, wake her within a minute of the peak."
+    :peak => "Anything within 8 minutes wins the night. Within one earns a rosette."
   }
 }
 

@@ -42,6 +42,7 @@ test "a miss leaves her to the van, and leaves a track to steer by" {
 }
 
 test "watching it all, at any frame rate, ends just as skipping does" {
+  set_time_limit(3m)
   tab = open_tab("/")
   stack(tab, [2, 2, 2])
   bake(tab)

@@ -54,8 +54,8 @@ pub view LoafPicture(loaf: Loaf) {
     // Only a loaf that's caught at its peak opens an ear.
     <path
       transform="translate(0 {-@height})"
-      d="M0 0q30-1 62 5l-13 10 22 22-60-10z"
-      fill="#6e3311"
+      d="M0 0q34-1 60 6q-9 4-12 11q16 6 27 25l-70-14z"
+      fill={@look.crust}
     />
   }
   <Crust loaf={loaf}/>

@@ -16,7 +16,10 @@ pub view Planning(track: [Vector], on.play) {
   live night = setup.current.night
   live coin_count = setup.current.coins.size
 
-  <div class="screen"><Floor track={track}/></div>
+  <div class="screen">
+    <Floor track={track}/>
+    <p class="fixture"><b>"Night {Int(@night) + 1} of 7"</b> {@night.title}</p>
+  </div>
   <Booth exchange={phrases.preview(@night)}/>
   <div class="desk">
     <section>
