@@ -1,6 +1,7 @@
 // Which stage of which night the page is showing.
 import ./coverage/programme { Programme }
 import ./coverage/sound
+import ./planning/hand
 import ./planning/setup
 import ./rules/geometry { Vector }
 import ./rules/nights { Night }
@@ -15,6 +16,7 @@ pub var track: List<Vector> = []
 
 fn cut_to(next: Stage) {
   sound.hush()
+  hand.cancel()
   @stage = next
 }
 

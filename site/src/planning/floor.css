@@ -11,3 +11,8 @@ svg:has(.piece) { touch-action: pinch-zoom; }
 .blocked { opacity: 0.4; }
 .outline { fill: transparent; }
 .outline.selected { stroke: var(--crust); stroke-width: 1.5; stroke-dasharray: 5 5; }
+
+/* A finger needs the whole outline, but with a mouse it would only cover the neighbors. */
+@media (pointer: fine) {
+  .outline { pointer-events: none; }
+}

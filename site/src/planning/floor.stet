@@ -67,6 +67,7 @@ view Movable(piece: Piece, number: Int) {
       height="76"
       rx="30"
     />
+    <path d="M{-@reach} 0H{@reach}" stroke="transparent" stroke-width="32"/>
     <UtensilPicture utensil={piece.utensil}/>
     if @is_selected {
       // The empty handler makes the knob follow the pointer. Its moves bubble up to the piece.

@@ -169,4 +169,7 @@ pub fn turn(degrees: Int) {
   }
 }
 
-pub fn put_back() { setup.change_to(setup.current.without(@selected)) }
+pub fn put_back() {
+  cancel()
+  setup.change_to(setup.current.without(@selected))
+}

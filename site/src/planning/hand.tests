@@ -88,3 +88,25 @@ test "a plain click lays one utensil, without a complaint" {
   tab.click("Lay out a spoon")
   expect tab.count(css(".piece")) == 2 and not tab.is_visible("There’s no room for it there.")
 }
+
+test "a drag that's interrupted by a removal or a broadcast doesn't stick to the pointer" {
+  tab = open_with_board()
+  carry_board(tab, 350.0, 255.0)
+  (key, way_back) = each(("backspace", "Undo"), ("enter", "Stop and rearrange"))
+  tab.press_in("Play", key)
+  tab.pointer_up()
+  tab.click(way_back)
+  expect place(tab) == "translate(600,200) rotate(340)"
+}
+
+test "a finger moves a utensil on a phone, and a second finger doesn't drop it" {
+  tab = open_with_board()
+  tab.resize(390, 800)
+  tab.finger_down(css("#floor"), 600.0, 200.0)
+  tab.finger_move(css("#floor"), 500.0, 330.0)
+  tab.finger_down(css("#floor"), 250.0, 400.0, finger: 2)
+  tab.finger_up(finger: 2)
+  tab.finger_move(css("#floor"), 450.0, 330.0)
+  tab.finger_up()
+  expect place(tab) == "translate(450,330) rotate(340)"
+}
