@@ -139,6 +139,7 @@ dialog h2 { font: 1.6rem var(--serif); }
   [role="tab"] { flex: 1; padding-inline: 0; }
   .set { display: flex; flex-direction: column; gap: 0.5rem; }
   .desk { --dial-size: 1.15rem; display: contents; }
+  .desk > .monitor { display: none; }
 
   /* The drawer stays next to the floor, and Play stays in reach. */
   .screen, .drawer { order: -1; }
@@ -148,7 +149,7 @@ dialog h2 { font: 1.6rem var(--serif); }
 /* The floor stays in sight while the coins below it are being stacked. */
 @media (max-width: 56rem) and (max-aspect-ratio: 2 / 3) {
   .screen { position: sticky; top: 0; z-index: 2; }
-  html { scroll-padding: 64vw 0 4rem; }
+  html { scroll-padding-top: 64vw; }
 }
 
 @media (prefers-reduced-motion: reduce) {

@@ -91,3 +91,20 @@ test "every stage fits a phone" {
     expect not tab.overflows_horizontally(css("html"))
   }
 }
+
+test "on a phone, Play brings the commentary back into sight" {
+  tab = open_tab("/")
+  tab.resize(360, 740)
+  stack(tab, [6])
+  expect tab.bounding_box(css("h1")).y < 0.0
+  tab.click("Play")
+  expect tab.bounding_box(css("h1")).y >= 0.0
+  expect not tab.bounding_box(css(".booth")).overlaps(tab.bounding_box(css(".screen")))
+}
+
+test "clicking at random breaks nothing" {
+  set_time_limit(3m)
+  tab = open_tab("/")
+  tab.set_frame_rate(4)
+  tab.run_random_steps(60)
+}

@@ -18,6 +18,10 @@ fn cut_to(next: Stage) {
   sound.hush()
   hand.cancel()
   @stage = next
+  if @stage is :planning { Window.focus("play") }
+
+  // On a phone the player may have scrolled down to the lid, past the commentary.
+  Window.scroll_to("top")
 }
 
 pub fn open(night: Night) {

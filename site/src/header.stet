@@ -7,7 +7,7 @@ import ./week { Week }
 pub view Header() {
   var shows_help = false
 
-  <header>
+  <header id="top">
     <h1>"The Old Starter’s " <em>"Last Season"</em></h1>
     <Week/>
     <div class="switches">
