@@ -6,7 +6,7 @@ import ../rules/solutions { solution }
 import ./setup
 
 table tip(night: Night) -> Str {
-  :monday    => "Get the time right first, which is three coins or four. Then aim a little to the left of the pan, and let the curl bring it home."
+  :monday    => "Get the time right first, which is three coins or four. The curl will carry it wide, so either aim higher up the room or have a spoon waiting."
   :tuesday   => "Four coins, over the top of the boxes. Have a spoon waiting on the far side, and mind it doesn’t arrive too hard."
   :wednesday => "Five coins, down past the end of the boxes. A spoon to turn it across the room, and a board to flick it up."
   :thursday  => "Six coins. Set off up the room, bank it left off a board, and spoon it down through the gap."

@@ -32,12 +32,3 @@ pub table kit(night: Night) -> List<Utensil> {
 pub fn Night.unpacked(self, utensil: Utensil) -> Size { kit(self).count(it => it == utensil) }
 pub fn Night.next(self) -> Night? { Night.all.get(Int(self) + 1) }
 pub fn Night.previous(self) -> Night? { Night.all.get(Int(self) - 1) }
-
-// The utensil that went into a box today.
-pub fn Night.just_packed(self) -> Utensil? {
-  last_night = try @previous()
-  Utensil.all.first_where(utensil => @unpacked(utensil) < last_night.unpacked(utensil))
-}
-
-expect Night.monday.just_packed() is none
-expect Night.thursday.just_packed() == :towel
