@@ -33,6 +33,8 @@ test "a night opens when the one before is won, and a worse try doesn't close it
   bake(tab)
   tab.reload()
   expect tonight(tab) == "Tue" and tab.is_disabled(night_tab("Wed"))
+  expect tab.count(css(".trophy[aria-label=peak]")) == 1
+  expect tab.count(css(".trophy[aria-label=unbaked]")) == 6
 }
 
 test "each night's arrangement outlasts a reload, and Undo stays within the night" {

@@ -18,8 +18,11 @@ test "the coverage goes from the rise to the rim, the roll and the replay" {
   set_time_limit(2m)
   tab = on_air()
   expect clock(tab) == "0:00" and tab.texts(css(".gauge text")) == ["0%"]
+  expect tab.texts(css(".trend")) == ["rising"]
   wait(12s)
   expect clock(tab) == "3:59" and tab.texts(css(".gauge text")) == ["99%"]
+  expect tab.texts(css(".trend")) == ["at its peak"]
+  expect tab.attribute(css(".gauge [stroke-dasharray]"), "stroke-dasharray") == "99.7 200"
   expect tab.count(css(".screen .rim-coin")) == 4
   wait(5s)
   expect clock(tab) == "4:00" and tab.count(css(".baker.awake")) == 0

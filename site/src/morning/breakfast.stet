@@ -73,6 +73,6 @@ view Ruler(height: Int) {
       />
       if mark % 50 == 0 { <text x="10" y={2 - mark}>"{mark}"</text> }
     }
-    <path d="M0 {-height}l-8-4v8z" fill="#bd3b32"/>
+    <path class="pointer" d="M0 {-height}l-8-4v8z" fill="#bd3b32"/>
   </g>
 }

@@ -7,6 +7,7 @@ fn scores(tab: BrowserTab) -> List<Text> { tab.texts(css(".scorecard dd")) }
 
 fn is_drawn_at(tab: BrowserTab, height: Int) -> Bool {
   tab.attribute(css(".loaf .crust"), "d")?.starts_with("M0 -{height}C") == true
+    and tab.attribute(css(".pointer"), "d")?.starts_with("M0 -{height}l") == true
 }
 
 test "a waking at the peak makes a tall loaf, and leads on to the next night" {

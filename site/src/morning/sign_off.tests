@@ -1,5 +1,7 @@
+import json
 import test_tabs { css, open_tab, wait }
 import ../helpers { bake, tonight }
+import ../rules/dough { Loaf }
 
 with test_tabs
 
@@ -19,4 +21,16 @@ test "Desmond's arrangements win all seven nights in the page, and the broadcast
   expect tab.is_visible("Good morning, Marjorie.") and tab.count(css(".jar")) == 7
   tab.click("Back to Monday")
   expect tonight(tab) == "Mon" and tab.is_visible("3 of 12")
+}
+
+test "the standings give each night's own loaf, and count only the rosettes" {
+  tab = open_tab("/")
+  week = Season { best: Map.of(Night.all[..6], it => (it, Loaf { minutes_late: Int(it) })) }
+  tab.store(:local, "season", json.encode(week))
+  tab.reload()
+  for step in ["Hint", "Set it all up", "Play", "Skip to the loaf", "Sign off"] { tab.click(step) }
+  expect tab.is_visible("Seven nights won, with 3 rosettes.")
+    and tab.count(css(".screen .rosette")) == 3
+  expect tab.texts(css(".scorecard dd"))
+    == ["★ 140 mm", "★ 139 mm", "138 mm", "137 mm", "136 mm", "135 mm", "★ 139 mm"]
 }

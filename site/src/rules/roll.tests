@@ -92,3 +92,9 @@ test "the lid stops by itself, and enters nothing solid" (
     expect roll.poses.all(pose => fixture.shape.gap(pose.at) > 0.0)
   }
 }
+
+test "the cat stops the lid dead" {
+  roll = eastward(2)
+  expect roll.clatters.map(it => it.struck) == [:fixture(:cat)]
+  expect roll.poses.last()?.speed == 0.0 and roll.knock is none
+}
