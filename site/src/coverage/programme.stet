@@ -19,13 +19,22 @@ pub const stirring_seconds = 2.5
 const replay_speed = 0.25
 const replay_lead_in = 1.3
 
-pub data Programme { arrangement: Arrangement, roll: Roll }
+pub type Programme { pub readonly arrangement: Arrangement, pub readonly roll: Roll }
 
 pub fn Programme.new(arrangement: Arrangement) -> Programme {
+  claim identical(result.arrangement, arrangement)
+  claim identical(result.roll, roll.run(arrangement))
+
   Programme { arrangement, roll: roll.run(arrangement) }
 }
 
-pub fn Programme.loaf(self) -> Loaf { roll.loaf_from(@arrangement, @roll) }
+pub fn Programme.loaf(self) -> Loaf {
+  // The loaf that's cut agrees with the waking that's broadcast.
+  claim dough.is_true_to(result, @arrangement.night.peak, @wake_time())
+
+  roll.loaf_from(@arrangement, @roll)
+}
+
 pub fn Programme.lift_time(self) -> Int { coins.lift_time(@arrangement.coins.size) }
 pub fn Programme.wake_time(self) -> Int { dough.wake_time(@arrangement.coins.size, @roll.knock) }
 pub fn Programme.topples(self) -> Bool { not @roll.poses.is_empty() }

@@ -13,7 +13,11 @@ pub type CoinCount = Int where 0 <= it <= max_coins
 // Each item is one coin, and says which mark it's stacked on.
 pub type Coins = List<Hour> where it.size <= max_coins
 
-pub fn lift_time(coins: CoinCount) -> Int { bare_lift + minutes_per_coin * coins }
+pub fn lift_time(coins: CoinCount) -> Int {
+  claim result == 2 * 60 + 40 + 20 * coins
+
+  bare_lift + minutes_per_coin * coins
+}
 
 // How far the rolling lid turns to its right, in millionths of a radian for each unit of floor.
 pub fn curl(coins: CoinCount) -> Int { 500 * coins }

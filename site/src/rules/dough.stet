@@ -28,14 +28,37 @@ pub fn wake_time(coins: CoinCount, knock: Knock?) -> Int {
   lift_time(coins) + minutes_to_stir(knock else return van_time)
 }
 
+// This is what the morning's advice relies on.
+pub proof fn coins_and_softness_delay_her(
+  few: CoinCount,
+  many: CoinCount,
+  hard: Knock,
+  soft: Knock,
+) {
+  claim wake_time(few, 100) == lift_time(few)
+  claim wake_time(many, hard) - wake_time(few, hard) == 20 * (many - few)
+  claim if soft <= hard { wake_time(few, soft) >= wake_time(few, hard) }
+  claim if soft == hard - 5 { wake_time(few, soft) == wake_time(few, hard) + 2 }
+}
+
 // `minutes_late` is how long after the peak she woke, and is negative if she was early.
 pub data Loaf { minutes_late: Int } where -van_time <= minutes_late <= van_time
 pub Loaf is Json
 
+// All that a loaf shows is true of a waking at this time. The numbers are the README's, and not the
+// constants above, so that a slip in one of those is caught.
+pub spec fn is_true_to(loaf: Loaf, peak: Int, woke: Int) -> Bool {
+  off = max(woke - peak, peak - woke)
+  loaf.minutes_late == woke - peak
+    and loaf.minutes_off() == off
+    and (loaf.verdict() == :early) == (woke < peak - 8)
+    and (loaf.verdict() == :late) == (woke > peak + 8)
+    and loaf.has_rosette() == (off <= 1)
+    and loaf.height() == if off <= 8 { 140 - off } else { max(40, 104 - off / 2) }
+}
+
 pub fn bake(peak: Peak, coins: CoinCount, knock: Knock?) -> Loaf {
-  spec woke = wake_time(coins, knock)
-  claim (result.verdict() == :early) == (woke < peak - 8)
-  claim (result.verdict() == :late) == (woke > peak + 8)
+  claim is_true_to(result, peak, wake_time(coins, knock))
 
   // Nobody gets a good loaf by letting her sleep.
   claim if knock is none { result.verdict() == :late }
@@ -66,6 +89,10 @@ pub proof fn loaves_are_honest(better: Loaf, worse: Loaf) {
   claim if better.verdict() == :peak and worse.verdict() != :peak {
     better.height() >= worse.height() + 30
   }
+
+  // A rosette only goes to a win, and to one that's taller than any loaf without a rosette.
+  claim if better.has_rosette() { better.verdict() == :peak }
+  claim if better.has_rosette() and not worse.has_rosette() { better.height() > worse.height() }
 }
 
 // How far the dough has risen, as a percentage of its best. It starts slowly, levels off at the

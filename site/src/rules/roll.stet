@@ -46,6 +46,10 @@ pub fn run(arrangement: Arrangement) -> Roll {
 }
 
 pub fn loaf_from(arrangement: Arrangement, roll: Roll) -> Loaf {
+  spec woke = dough.wake_time(arrangement.coins.size, roll.knock)
+  claim dough.is_true_to(result, arrangement.night.peak, woke)
+  claim if roll.knock is none { result.verdict() == :late }
+
   dough.bake(arrangement.night.peak, arrangement.coins.size, roll.knock)
 }
 
