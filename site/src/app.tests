@@ -37,6 +37,19 @@ test "a night opens when the one before is won, and a worse try doesn't close it
   expect tab.count(css(".trophy[aria-label=unbaked]")) == 6
 }
 
+test "a rosette outlasts a lesser win, even from a tab that was already on air" {
+  (first, second) = (open_tab("/"), open_tab("/"))
+  stack(second, [2, 2, 2])
+  second.click("Play")
+  for step in ["Hint", "Set it all up"] { first.click(step) }
+  bake(first)
+  second.click("Skip to the loaf")
+  expect second.is_visible("She was up 4 minutes after the peak.")
+  second.reload()
+  expect second.count(css(".trophy .rosette")) == 1
+  expect second.attribute(css(".trophy .crust"), "d")?.starts_with("M0 -139C") == true
+}
+
 test "each night's arrangement outlasts a reload, and Undo stays within the night" {
   tab = open_tab("/")
   win_monday(tab)
