@@ -21,3 +21,17 @@ test "a miss is called as a miss" {
   said = write(Programme(Arrangement(:monday, plan: Plan { coins: [9] }))).map(it => it.words)
   expect said.has("Eight o’clock, and it’s the removal van that wakes her.")
 }
+
+test "Desmond says how hard the knock was, and in the replay how it was timed" {
+  (stacked, knock, replay): (List<coins.Hour>, Text, Text) = each(
+    ([3, 1], "The merest kiss.", "arrived before the bread"),
+    ([3, 2, 2, 2], "a proper clang.", "beside anything from the rye seasons"),
+    ([3, 2, 2, 1, 1], "a proper clang.", "the dough was going over"),
+    ([3, 3], "Not a whisper", "as near as it came"),
+  )
+  cues = write(Programme(Arrangement(:monday, plan: Plan { coins: stacked })))
+  [.., on_knock, on_replay] = cues.filter(it => it.speaker == :desmond) else panic("he's silent")
+  expect on_knock.words.contains(knock) and on_replay.words.contains(replay)
+}
+
+expect knock_remark(50).starts_with("A polite knock.")

@@ -1,3 +1,4 @@
+import codec
 import test_tabs { BrowserTab, css, open_tab, wait }
 import ../helpers { bake, line, stack }
 
@@ -52,4 +53,101 @@ test "watching it all, at any frame rate, ends just as skipping does" {
   tab.click("Watch it again")
   wait(35s)
   expect scores(tab) == skipped
+}
+
+// Monday opens with a coin at 3. With these added, the lid reaches the pan by itself.
+table coins_for(verdict: Verdict) -> List<Int> {
+  :early => [2, 2]
+  :peak  => [2, 2, 2]
+  :late  => [2, 2, 1, 1]
+}
+
+fn morning_after(hours: [Int]) -> BrowserTab {
+  tab = open_tab("/", browser: hours.map(hour => "{hour}").join("-"))
+  stack(tab, hours)
+  bake(tab)
+  tab
+}
+
+// `paleness` adds up the crust's red, green and blue, and `warmth` is its red less its blue.
+data Drawn { width: F64, hole: F64, has_ear: Bool, paleness: Int, warmth: Int }
+
+fn drawn(verdict: Verdict) -> Drawn {
+  tab = morning_after(coins_for(verdict))
+  fill = tab.attribute(css(".loaf .crust"), "fill") else panic("the crust has no color")
+  some([red, green, blue]) = codec.from_hex(fill[1..]) else panic("that isn't a color")
+  wait(3s)
+  Drawn {
+    width: tab.bounding_box(css(".loaf .crust")).width,
+    hole: tab.bounding_box(css(".loaf .hole:last-of-type")).width,
+    has_ear: tab.count(css(".loaf .ear")) == 1,
+    paleness: Int(red) + green + blue,
+    warmth: Int(red) - blue,
+  }
+}
+
+test "an early loaf is small, pale and tight, a late one flat and gray, and only a win has an ear" {
+  set_time_limit(2m)
+  (early, peak, late) = (drawn(:early), drawn(:peak), drawn(:late))
+  expect early.width < 0.8 * peak.width and late.width > 1.2 * peak.width
+  expect early.hole < late.hole < peak.hole
+  expect early.paleness > late.paleness > peak.paleness
+  expect late.warmth < min(early.warmth, peak.warmth)
+  expect [early.has_ear, peak.has_ear, late.has_ear] == [false, true, false]
+}
+
+// The headline, the timing and the advice, and then Marjorie and Desmond.
+fn words(tab: BrowserTab) -> List<Text> {
+  tab.texts(css(".report h2")) + tab.texts(css(".report p")) + tab.texts(css(".booth p"))
+}
+
+test "an early morning is called early, and the advice is to delay her" {
+  tab = morning_after(coins_for(:early))
+  expect words(tab) == [
+    "She woke early",
+    "She was up 15 minutes before the peak.",
+    "Add a coin, or slow the lid for a softer knock.",
+    "Small, pale and tight in the crumb. It had more to give, and no time to give it.",
+    "It will make somebody a very good doorstop. And they are moving house.",
+  ]
+  expect tab.is_visible("what it might have been")
+  expect tab.count(css(".trophy[aria-label=early]")) == 1
+}
+
+test "a late morning is called late, and the advice is to hurry her" {
+  tab = morning_after(coins_for(:late))
+  expect words(tab) == [
+    "She woke late",
+    "She was up 25 minutes after the peak.",
+    "Take a coin off, or reach the pan with more speed.",
+    "It rose, it waited, and it sat back down. Flat, grey, and rather sour.",
+    "One could call it a focaccia. But one would know, Marjorie. One would know.",
+  ]
+  expect scores(tab) == ["4:20", "74%", "4:30", "4:05", "92 mm"] and is_drawn_at(tab, 92)
+  expect tab.is_visible("what it might have been") and not tab.is_visible("On to Tuesday")
+  expect tab.count(css(".trophy[aria-label=late]")) == 1
+}
+
+test "a win is praised, and only one within a minute is told of its rosette" {
+  tab = morning_after(coins_for(:peak))
+  expect words(tab) == [
+    "She woke at the peak",
+    "She was up 4 minutes after the peak.",
+    "Anything within 8 minutes wins the night. Within one earns a rosette.",
+    "Tall, open in the crumb, and just look at that ear. You can hear the crust singing.",
+    "She thinks she woke by herself. It would never dream of telling her.",
+  ]
+  expect not tab.is_visible("what it might have been")
+  for step in ["Rearrange", "Hint", "Set it all up"] { tab.click(step) }
+  bake(tab)
+  expect words(tab)[2] == "Within a minute, and that earns a rosette."
+}
+
+test "after a silent pan, the advice is about the lid and not the timing" {
+  expect words(morning_after([12, 12, 12]))[..3] == [
+    "She woke late",
+    "She was up 235 minutes after the peak.",
+    "The lid missed the pan. Its track is still in the flour, to steer by.",
+  ]
+  expect words(morning_after([9]))[2] == "The lid never fell. Make one side of it heavier."
 }

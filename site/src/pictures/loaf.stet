@@ -53,6 +53,7 @@ pub view LoafPicture(loaf: Loaf) {
   if loaf.verdict() == :peak {
     // Only a loaf that's caught at its peak opens an ear.
     <path
+      class="ear"
       transform="translate(0 {-@height})"
       d="M0 0q34-1 60 6q-9 4-12 11q16 6 27 25l-70-14z"
       fill={@look.crust}
@@ -63,6 +64,7 @@ pub view LoafPicture(loaf: Loaf) {
     spot = Vector.toward(i * 137 + i * i % 23) * (F64(i) / 80.0).sqrt()
     size = F64(1 + i * i * 7 % 11 % 5) * @look.hole_size
     <ellipse
+      class="hole"
       cx={spot.x * @look.half_width * (0.78 + 0.16 * spot.y)}
       cy={@height * (0.38 * spot.y - 0.47)}
       rx={size * @look.half_width / 110.0}
