@@ -16,6 +16,10 @@ table headline(verdict: Verdict) -> Str {
 
 fn advice(programme: Programme) -> Str {
   if not programme.topples() { return "The lid never fell. Make one side of it heavier." }
+  if programme.roll.fell_back {
+    return "The lid had no room to land. Topple it toward open floor."
+  }
+
   if programme.roll.knock is none {
     return "The lid missed the pan. Its track is still in the flour, to steer by."
   }

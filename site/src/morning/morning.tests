@@ -1,6 +1,11 @@
 import codec
+import json
 import test_tabs { BrowserTab, css, open_tab, wait }
 import ../helpers { bake, line, stack }
+import ../rules/arrangement { Plan }
+import ../rules/nights { Night }
+import ../rules/pieces { Piece }
+import ../rules/season { Season }
 
 with test_tabs
 
@@ -150,4 +155,21 @@ test "after a silent pan, the advice is about the lid and not the timing" {
     "The lid missed the pan. Its track is still in the flour, to steer by.",
   ]
   expect words(morning_after([9]))[2] == "The lid never fell. Make one side of it heavier."
+}
+
+test "a lid with no room to land is broadcast as a miss, and the advice says why" {
+  set_time_limit(2m)
+  tab = open_tab("/")
+  tab.set_frame_rate(5)
+  plan = Plan { coins: [3], pieces: [Piece { utensil: :board, x: 185, y: 250, angle: 90 }] }
+  tab.store(:local, "season", json.encode(Season {
+    plans: Map.of([plan], it => (Night.monday, it)),
+  }))
+
+  tab.reload()
+  for step in ["Play", "The roll"] { tab.click(step) }
+  wait(4s)
+  expect tab.is_visible("Eight o’clock, and it’s the removal van that wakes her.")
+  wait(10s)
+  expect words(tab)[2] == "The lid had no room to land. Topple it toward open floor."
 }

@@ -8,6 +8,9 @@ pub const ticks_per_second = 60
 pub const radius = 14.0
 pub const launch_speed = 240.0
 
+// However the lid is pressed, its middle comes no nearer than this to anything solid.
+const clearance = radius / 2.0
+
 const tick = 1.0 / 60.0
 const top_speed = 300.0
 const floor_drag = 20.0
@@ -30,6 +33,7 @@ pub table Surface | bounce: F64 | slide: F64 {
 
 pub fn Lid.is_carried(self) -> Bool { not @rail.is_empty() }
 pub fn Lid.touches(self, shape: Shape) -> Bool { shape.gap(@at) < radius }
+pub fn Lid.is_crushed_by(self, shape: Shape) -> Bool { shape.gap(@at) < clearance }
 pub fn Lid.is_in_scoop(self, spoon: Piece) -> Bool { @at.distance_to(spoon.tail()) < scoop_reach }
 pub fn Lid.knock(self) -> Knock { (100.0 * @speed / launch_speed).to_int_clamped(0, 100) }
 

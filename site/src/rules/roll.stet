@@ -2,7 +2,7 @@
 import ./arrangement { Arrangement }
 import ./coins
 import ./dough { Knock, Loaf }
-import ./geometry { Vector }
+import ./geometry { Shape, Vector }
 import ./kitchen { Fixture, Thing }
 import ./lid { Lid, Surface, ticks_per_second }
 import ./nights { Utensil }
@@ -18,8 +18,16 @@ pub data Clatter { tick: Int, struck: Struck, at: Vector }
 pub data Pose { at: Vector, heading: Vector, speed: F64 }
 
 // There's a pose for each tick, and none at all if the lid never toppled. `knock` is none unless
-// it reached the pan.
-pub data Roll { poses: List<Pose> = [], clatters: List<Clatter> = [], knock: Knock? = none }
+// it reached the pan, and `fell_back` says that it had no room to land.
+pub data Roll {
+  poses: List<Pose> = [],
+  clatters: List<Clatter> = [],
+  knock: Knock? = none,
+  fell_back: Bool = false,
+}
+
+// Something that the lid can't pass through, which is a fixture or a board.
+data Solid { struck: Struck, shape: Shape }
 
 // A roll that's under way. `used` has the pins and towels that the lid has already crossed.
 type Rolling { lid: Lid, roll: Roll = Roll {}, used: List<Piece> = [] }
@@ -34,11 +42,15 @@ pub fn run(arrangement: Arrangement) -> Roll {
 
   // Sorting keeps the order in which the pieces were laid from having any say.
   laid = arrangement.pieces.sorted_by(piece => (piece.x, piece.y))
+  solids = solids_among(laid, room.fixtures)
 
-  var rolling = Rolling { lid: topple(room.bowl, Vector(east, south).unit()) }
+  landing = topple(room.bowl, Vector(east, south).unit())
+  if crushing(solids, landing) is some(solid) { return fall_back(room.bowl, landing, solid) }
+
+  var rolling = Rolling { lid: landing }
   rolling.record_pose()
   for _ in 0..max_ticks {
-    rolling.step(curl, laid, room.fixtures)
+    rolling.step(curl, laid, room.fixtures, solids)
     if rolling.is_over() { break }
   }
 
@@ -57,19 +69,52 @@ fn topple(bowl: Vector, heading: Vector) -> Lid {
   Lid { at: bowl + heading * (kitchen.bowl_radius + lid.radius), heading, speed: lid.launch_speed }
 }
 
+fn solids_among(laid: [Piece], fixtures: [Fixture]) -> List<Solid> {
+  boards = laid.filter(piece => piece.utensil == :board)
+  boards.map(board => Solid { struck: :utensil(:board), shape: board.shape() })
+    + fixtures.map(fixture => Solid { struck: :fixture(fixture.thing), shape: fixture.shape })
+}
+
+fn crushing(solids: [Solid], rolling: Lid) -> Solid? {
+  solids.first_where(solid => rolling.is_crushed_by(solid.shape))
+}
+
+// A lid with no room to land strikes what's in its way, and never leaves the bowl.
+fn fall_back(bowl: Vector, landing: Lid, solid: Solid) -> Roll {
+  at = bowl + landing.heading * (kitchen.bowl_radius - lid.radius)
+  pose = Pose { at, heading: landing.heading, speed: landing.speed }
+  Roll {
+    poses: [pose, Pose { ..pose, speed: 0.0 }],
+    clatters: [Clatter { tick: 1, struck: solid.struck, at: solid.shape.nearest(landing.at) }],
+    fell_back: true,
+  }
+}
+
 fn Rolling.is_over(self) -> Bool { @roll.knock is not none or @lid.speed < falling_speed }
 
-fn Rolling.step(edit self, curl: F64, laid: [Piece], fixtures: [Fixture]) {
+fn Rolling.step(edit self, curl: F64, laid: [Piece], fixtures: [Fixture], solids: [Solid]) {
+  start = @lid.at
   @lid.advance(curl)
   for piece in laid {
     if not @lid.is_carried() { @meet_piece(piece) }
   }
 
-  for fixture in fixtures {
-    if not @lid.is_carried() and @roll.knock is none { @meet_fixture(fixture) }
+  if solids.any(solid => @lid.touches(solid.shape)) {
+    for fixture in fixtures {
+      if not @lid.is_carried() and @roll.knock is none { @meet_fixture(fixture) }
+    }
+
+    // A bounce off one thing, or a ride on a spoon, may have forced the lid into another.
+    if crushing(solids, @lid) is some(solid) { @jam(start, solid) }
   }
 
   @record_pose()
+}
+
+fn Rolling.jam(edit self, at: Vector, solid: Solid) {
+  @lid.at = at
+  @lid.speed = 0.0
+  if @roll.knock is none { @record_clatter(solid.struck) }
 }
 
 fn Rolling.meet_piece(edit self, piece: Piece) {

@@ -86,11 +86,85 @@ test "the lid stops by itself, and enters nothing solid" (
   coins: Coins,
   moves: List<Move>,
 ) {
-  roll = run(in_the_way(night, coins, moves))
+  expect_sound_roll(in_the_way(night, coins, moves))
+}
+
+// The lid's middle stays 7 units clear and no step is 14 long, so it can't cross anything between
+// two ticks either.
+fn expect_sound_roll(arrangement: Arrangement) {
+  (roll, room) = (run(arrangement), kitchen.on(arrangement.night))
   expect roll.poses.size < max_ticks
-  for fixture in kitchen.on(night).fixtures {
-    expect roll.poses.all(pose => fixture.shape.gap(pose.at) > 0.0)
+  for i in 1..roll.poses.size {
+    expect roll.poses[i - 1].at.distance_to(roll.poses[i].at) < 14.0
   }
+
+  start = roll.poses.first()?.at else return
+  if roll.fell_back {
+    expect roll.knock is none and roll.poses.all(pose => pose.at.distance_to(room.bowl) < 40.0)
+  } else {
+    expect roll.poses.all(pose => pose.at.distance_to(room.bowl) >= 40.0 + 7.0)
+  }
+
+  boards = arrangement.pieces.filter(it => it.utensil == :board).map(it => it.shape())
+  for shape in room.fixtures.filter(it => it.thing != :bowl).map(it => it.shape) + boards {
+    expect roll.poses.all(pose => shape.gap(pose.at) >= 7.0)
+
+    // Nor does it cross anything on its way out of the bowl.
+    for tenth in 0..10 {
+      expect shape.gap(room.bowl.mix(start, F64(tenth) / 10.0)) > 0.0
+    }
+  }
+}
+
+test "a board anywhere around the bowl lets the lid through nothing" {
+  night = each(Night.all)
+  bowl = kitchen.on(night).bowl
+  for hour in coins.hours {
+    for (distance, angle) in [
+      (50.0, 0), (60.0, 0), (70.0, 0), (70.0, 30), (70.0, -30), (110.0, 90),
+    ] {
+      board = Piece { utensil: :board, x: 0, y: 0 }.turned_by(hour * 30 + angle)
+      pieces: List<Piece> = [board.moved_to(bowl + Vector.toward(hour * 30 - 90) * distance)]
+      expect_sound_roll(Arrangement(night, plan: Plan { coins: List.filled(7, hour), pieces }))
+    }
+  }
+}
+
+// Checks the roll, and returns it.
+fn sound_roll(night: Night, coins: List<Hour>, pieces: List<Piece>) -> Roll {
+  arrangement = Arrangement(night, plan: Plan { coins, pieces })
+  expect arrangement.pieces == pieces
+  expect_sound_roll(arrangement)
+  run(arrangement)
+}
+
+test "a board that leaves no room to land is struck, and sends the lid back onto the bowl" {
+  roll = each(
+    sound_roll(:friday, List.filled(7, Hour(12)), [Piece { utensil: :board, x: 500, y: 280 }]),
+    sound_roll(:monday, [3], [Piece { utensil: :board, x: 185, y: 250, angle: 90 }]),
+  )
+  expect roll.fell_back and roll.clatters.map(it => it.struck) == [:utensil(:board)]
+}
+
+test "a box that leaves no room to land does the same" {
+  roll = sound_roll(:friday, [12], [])
+  expect roll.fell_back and roll.clatters.map(it => it.struck) == [:fixture(:box)]
+}
+
+test "a board that leaves just enough room to land bounces the lid" {
+  roll = sound_roll(:monday, [3], [Piece { utensil: :board, x: 200, y: 250, angle: 90 }])
+  expect not roll.fell_back and roll.clatters[0].struck == :utensil(:board)
+  expect roll.poses.all(pose => pose.at.x < 192.0)
+}
+
+test "a spoon can't pull the lid through the corner of a box" {
+  roll = sound_roll(
+    :sunday,
+    [1, 1, 1, 1, 1, 2, 2, 2, 2],
+    [Piece { utensil: :spoon, x: 365, y: 415, angle: 235 }],
+  )
+  expect roll.clatters.map(it => it.struck) is [.., :utensil(:spoon), :fixture(:box)]
+  expect roll.poses.last()?.speed == 0.0
 }
 
 test "the cat stops the lid dead" {
