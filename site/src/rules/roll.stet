@@ -32,9 +32,22 @@ data Solid { struck: Struck, shape: Shape }
 // A roll that's under way. `used` has the pins and towels that the lid has already crossed.
 type Rolling { lid: Lid, roll: Roll = Roll {}, used: List<Piece> = [] }
 
+// Nothing solid is within 7 units of this point, which is half of the lid's radius.
+spec fn is_in_the_open(arrangement: Arrangement, at: Vector) -> Bool {
+  not kitchen.on(arrangement.night).fixtures.any(it => it.shape.gap(at) < 7.0)
+    and not arrangement.pieces.any(it => it.utensil == :board and it.shape().gap(at) < 7.0)
+}
+
 pub fn run(arrangement: Arrangement) -> Roll {
   claim never uses Clock
   claim never uses Random
+
+  // Once it has left the bowl, the lid is never inside a fixture or a board.
+  claim result.fell_back or every pose in result.poses { is_in_the_open(arrangement, pose.at) }
+
+  // Only a balanced lid stays put, and one that never left the bowl wakes nobody.
+  claim result.poses.is_empty() == (coins.lean(arrangement.coins) is none)
+  claim if result.poses.is_empty() or result.fell_back { result.knock is none }
 
   room = kitchen.on(arrangement.night)
   (east, south) = coins.lean(arrangement.coins) else return Roll {}
@@ -42,7 +55,7 @@ pub fn run(arrangement: Arrangement) -> Roll {
 
   // Sorting keeps the order in which the pieces were laid from having any say.
   laid = arrangement.pieces.sorted_by(piece => (piece.x, piece.y))
-  solids = solids_among(laid, room.fixtures)
+  solids = solids_in(arrangement)
 
   landing = topple(room.bowl, Vector(east, south).unit())
   if crushing(solids, landing) is some(solid) { return fall_back(room.bowl, landing, solid) }
@@ -50,6 +63,8 @@ pub fn run(arrangement: Arrangement) -> Roll {
   var rolling = Rolling { lid: landing }
   rolling.record_pose()
   for _ in 0..max_ticks {
+    invariant rolling.has_kept_clear_of(solids)
+
     rolling.step(curl, laid, room.fixtures, solids)
     if rolling.is_over() { break }
   }
@@ -69,8 +84,13 @@ fn topple(bowl: Vector, heading: Vector) -> Lid {
   Lid { at: bowl + heading * (kitchen.bowl_radius + lid.radius), heading, speed: lid.launch_speed }
 }
 
-fn solids_among(laid: [Piece], fixtures: [Fixture]) -> List<Solid> {
-  boards = laid.filter(piece => piece.utensil == :board)
+fn solids_in(arrangement: Arrangement) -> List<Solid> {
+  claim every at: Vector {
+    if is_clear_of(result, at) { is_in_the_open(arrangement, at) }
+  }
+
+  fixtures = kitchen.on(arrangement.night).fixtures
+  boards = arrangement.pieces.filter(piece => piece.utensil == :board)
   boards.map(board => Solid { struck: :utensil(:board), shape: board.shape() })
     + fixtures.map(fixture => Solid { struck: :fixture(fixture.thing), shape: fixture.shape })
 }
@@ -85,14 +105,24 @@ fn fall_back(bowl: Vector, landing: Lid, solid: Solid) -> Roll {
   pose = Pose { at, heading: landing.heading, speed: landing.speed }
   Roll {
     poses: [pose, Pose { ..pose, speed: 0.0 }],
-    clatters: [Clatter { tick: 1, struck: solid.struck, at: solid.shape.nearest(landing.at) }],
+    clatters: [Clatter { tick: 1, struck: solid.struck, at: landing.at }],
     fell_back: true,
   }
 }
 
 fn Rolling.is_over(self) -> Bool { @roll.knock is not none or @lid.speed < falling_speed }
 
+spec fn is_clear_of(solids: [Solid], at: Vector) -> Bool {
+  not solids.any(solid => solid.shape.gap(at) < 7.0)
+}
+
+spec fn Rolling.has_kept_clear_of(self, solids: [Solid]) -> Bool {
+  is_clear_of(solids, @lid.at) and every pose in @roll.poses { is_clear_of(solids, pose.at) }
+}
+
 fn Rolling.step(edit self, curl: F64, laid: [Piece], fixtures: [Fixture], solids: [Solid]) {
+  claim if old @has_kept_clear_of(solids) { @has_kept_clear_of(solids) }
+
   start = @lid.at
   @lid.advance(curl)
   for piece in laid {

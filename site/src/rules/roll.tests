@@ -98,6 +98,11 @@ fn expect_sound_roll(arrangement: Arrangement) {
     expect roll.poses[i - 1].at.distance_to(roll.poses[i].at) < 14.0
   }
 
+  // The pan rings once, as the lid ends its roll against it, or not at all.
+  at_pan = roll.clatters.filter(it => it.struck == :fixture(:pan))
+  expect at_pan.size == if roll.knock is none { 0 } else { 1 }
+  expect at_pan.all(it => it.tick == roll.poses.size - 1 and it.at.distance_to(room.pan) < 46.0)
+
   start = roll.poses.first()?.at else return
   if roll.fell_back {
     expect roll.knock is none and roll.poses.all(pose => pose.at.distance_to(room.bowl) < 40.0)
