@@ -94,6 +94,7 @@ test "the laws open and close" {
   tab = open_tab("/")
   tab.click("How to play")
   expect tab.has_text(css("dialog"), "within 8 minutes")
+  expect tab.has_text(css("dialog"), "the faintest tap takes 36 minutes")
   tab.click("Quiet, please")
   expect tab.count(css("dialog")) == 0
 }

@@ -5,7 +5,7 @@ import ./keys
 import ./pictures/utensils { UtensilPicture }
 import ./planning/drawer { purpose }
 import ./rules/coins { minutes_per_coin }
-import ./rules/dough { minutes_to_stir, peak_margin }
+import ./rules/dough { faintest_knock, minutes_to_stir, peak_margin }
 import ./rules/nights { Utensil }
 
 pub view Help(on.close) {
@@ -22,7 +22,7 @@ pub view Help(on.close) {
       </li>
       <li>
         <b>"Wake her within {peak_margin} minutes of the peak. "</b>
-        "A crash has her up at once, but the faintest tap takes {minutes_to_stir(0)} minutes. The gold bar on the chart shows that range."
+        "A crash has her up at once, but the faintest tap takes {minutes_to_stir(faintest_knock)} minutes. The gold bar on the chart shows that range."
       </li>
     </ol>
     <ul>

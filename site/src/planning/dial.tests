@@ -1,5 +1,8 @@
-import test_tabs { css, open_tab }
+import json
+import test_tabs { BrowserTab, css, open_tab }
 import ../helpers { line, stack }
+import ../rules/dough { Loaf }
+import ../rules/season { Season }
 
 with test_tabs
 
@@ -10,8 +13,35 @@ test "coins set the time of the lift, and the chart shows when she could wake" {
   stack(tab, [3, 12])
   expect tab.texts(css(".figures dd")) == ["3:40", "4:05"]
   expect tab.has_text(css(".advice"), "A gentle knock")
-  expect tab.attribute(css(".span"), "d") == "M220 46H260"
+  expect tab.attribute(css(".span"), "d") == "M220 46H256"
   expect tab.attribute(css(".peak-band"), "x") == "237"
+}
+
+// The forecast's advice for one coin, two coins and so on.
+fn advice_up_to(tab: BrowserTab, count: Int) -> List<Text> {
+  var said = List<Text>()
+  for _ in 0..count {
+    said += tab.texts(css(".advice"))
+    stack(tab, [2])
+  }
+
+  said
+}
+
+test "the forecast asks for the faintest tap on Tuesday, but not on Monday, when none would do" {
+  too_soon = "Too soon. Each coin holds it 20 minutes longer."
+  faint = "Only the faintest tap would let her doze long enough."
+  gentle = "A gentle knock would let her doze until the peak."
+  firm = "No time to doze. It will take a firm knock."
+  too_late = "Too late, however hard it lands. Take a coin off."
+
+  tab = open_tab("/")
+  expect advice_up_to(tab, 5) == [too_soon, too_soon, gentle, firm, too_late]
+  var season = Season {}
+  season.record(:monday, Loaf { minutes_late: 0 })
+  tab.store(:local, "season", json.encode(season))
+  tab.reload()
+  expect advice_up_to(tab, 6) == [too_soon, too_soon, faint, gentle, firm, too_late]
 }
 
 test "the dial shows the stacks, and which way they topple the lid" {

@@ -1,7 +1,7 @@
 // When the lid will lift, set against when the dough will peak.
 import ../pictures/rise_chart { RiseChart }
 import ../rules/coins { CoinCount, lift_time }
-import ../rules/dough { Peak, clock_text, wake_time }
+import ../rules/dough { Peak, clock_text, faintest_knock, wake_time }
 import ../rules/forecast { Outlook, outlook }
 
 table advice(prospect: Outlook) -> Str {
@@ -17,6 +17,6 @@ pub view Timing(peak: Peak, coins: CoinCount) {
     <div><dt>"Lid lifts"</dt><dd class="lit">{clock_text(lift_time(coins))}</dd></div>
     <div><dt>"Dough peaks"</dt><dd class="peak">{clock_text(peak)}</dd></div>
   </dl>
-  <RiseChart peak={peak} from={wake_time(coins, 100)} to={wake_time(coins, 0)}/>
+  <RiseChart peak={peak} from={wake_time(coins, 100)} to={wake_time(coins, faintest_knock)}/>
   <p class="advice" role="status">{advice(outlook(peak, coins))}</p>
 }

@@ -12,12 +12,14 @@ pub const rosette_margin = 1
 // The dough always peaks between three and seven.
 pub type Peak = Int where 180 <= it <= 420
 
-// How hard the lid strikes the pan.
-pub type Knock = Int where 0 <= it <= 100
+// How hard the lid strikes the pan, as a percentage of the speed that it set off with. A lid
+// that's too slow for the faintest knock falls flat.
+pub type Knock = Int where faintest_knock <= it <= 100
+pub const faintest_knock = 10
 
 pub type Verdict = early | peak | late
 
-// A crash has her up at once, but the faintest tap takes forty minutes to sink in.
+// A crash has her up at once, but the faintest tap takes 36 minutes to sink in.
 pub fn minutes_to_stir(knock: Knock) -> Int { (100 - knock) * 2 / 5 }
 
 pub fn wake_time(coins: CoinCount, knock: Knock?) -> Int {
@@ -36,6 +38,7 @@ pub proof fn coins_and_softness_delay_her(
   soft: Knock,
 ) {
   claim wake_time(few, 100) == lift_time(few)
+  claim wake_time(few, faintest_knock) == lift_time(few) + 36
   claim wake_time(many, hard) - wake_time(few, hard) == 20 * (many - few)
   claim if soft <= hard { wake_time(few, soft) >= wake_time(few, hard) }
   claim if soft == hard - 5 { wake_time(few, soft) == wake_time(few, hard) + 2 }

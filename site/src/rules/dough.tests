@@ -3,7 +3,7 @@ expect clock_text(185) == "3:05"
 test "a softer knock takes longer to wake her" {
   expect wake_time(3, 100) == 220
   expect wake_time(3, 50) == 240
-  expect wake_time(3, 0) == 260
+  expect wake_time(3, 10) == 256
   expect wake_time(3, none) == 480
 }
 

@@ -1,6 +1,6 @@
 // What the player is told before pressing Play. It's all true, but it's never the whole story.
 import ./coins { CoinCount, lift_time }
-import ./dough { Knock, Peak, bake, minutes_to_stir, peak_margin }
+import ./dough { Knock, Peak, bake, faintest_knock, minutes_to_stir, peak_margin }
 import ./geometry { Vector }
 import ./roll { Roll }
 
@@ -9,8 +9,15 @@ const chalk_ticks = 90
 // The middle three say what kind of knock would wake her at the peak.
 pub type Outlook = too_soon | faint | gentle | firm | too_late
 
+pub table asks_for(prospect: Outlook, knock: Knock) -> Bool {
+  :faint  | 10..=30  => true
+  :gentle | 31..=70  => true
+  :firm   | 71..=100 => true
+  _       | _        => false
+}
+
 pub fn outlook(peak: Peak, coins: CoinCount) -> Outlook {
-  claim (result == :too_soon) == (bake(peak, coins, 0).verdict() == :early)
+  claim (result == :too_soon) == (bake(peak, coins, faintest_knock).verdict() == :early)
   claim (result == :too_late) == (bake(peak, coins, 100).verdict() == :late)
 
   // Nobody is talked out of a number of coins that could have won.
@@ -18,8 +25,13 @@ pub fn outlook(peak: Peak, coins: CoinCount) -> Outlook {
     every knock: Knock { bake(peak, coins, knock).verdict() != :peak }
   }
 
+  // Otherwise, some knock of the kind that it asks for wins.
+  claim result == :too_soon or result == :too_late or any knock: Knock {
+    asks_for(result, knock) and bake(peak, coins, knock).verdict() == :peak
+  }
+
   minutes_to_spare = peak - lift_time(coins)
-  if minutes_to_spare > minutes_to_stir(0) + peak_margin { return :too_soon }
+  if minutes_to_spare > minutes_to_stir(faintest_knock) + peak_margin { return :too_soon }
   if minutes_to_spare < -peak_margin { return :too_late }
   if minutes_to_spare > 30 { :faint } else if minutes_to_spare > 10 { :gentle } else { :firm }
 }
@@ -31,6 +43,9 @@ pub fn chalk_line(roll: Roll) -> List<Vector> {
 }
 
 expect [0, 2, 3, 4, 5].map(coins => outlook(245, coins))
+  == [:too_soon, :too_soon, :gentle, :firm, :too_late]
+
+expect [2, 3, 4, 5, 6].map(coins => outlook(260, coins))
   == [:too_soon, :faint, :gentle, :firm, :too_late]
 
 expect chalk_line(Roll {}).is_empty()

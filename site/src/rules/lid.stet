@@ -1,12 +1,15 @@
 // The lid on its edge, and what each thing that it meets does to it. Speeds are in units of floor a
 // second. This uses only arithmetic and square roots, which every machine rounds alike.
-import ./dough { Knock }
+import ./dough { Knock, faintest_knock }
 import ./geometry { Shape, Vector }
 import ./pieces { Piece }
 
 pub const ticks_per_second = 60
 pub const radius = 14.0
 pub const launch_speed = 240.0
+
+// Any slower than this, the lid falls flat.
+pub const falling_speed = launch_speed * F64(faintest_knock) / 100.0
 
 // However the lid is pressed, its middle comes no nearer than this to anything solid.
 const clearance = radius / 2.0
@@ -35,7 +38,11 @@ pub fn Lid.is_carried(self) -> Bool { not @rail.is_empty() }
 pub fn Lid.touches(self, shape: Shape) -> Bool { shape.gap(@at) < radius }
 pub fn Lid.is_crushed_by(self, shape: Shape) -> Bool { shape.gap(@at) < clearance }
 pub fn Lid.is_in_scoop(self, spoon: Piece) -> Bool { @at.distance_to(spoon.tail()) < scoop_reach }
-pub fn Lid.knock(self) -> Knock { (100.0 * @speed / launch_speed).to_int_clamped(0, 100) }
+
+// A lid that meets the pan just as it falls still gives it the faintest knock.
+pub fn Lid.knock(self) -> Knock {
+  (100.0 * @speed / launch_speed).to_int_clamped(faintest_knock, 100)
+}
 
 // Moves the lid on by one tick. `curl` is in radians for each unit of floor.
 pub fn Lid.advance(edit self, curl: F64) {

@@ -4,14 +4,11 @@ import ./coins
 import ./dough { Knock, Loaf }
 import ./geometry { Shape, Vector }
 import ./kitchen { Fixture, Thing }
-import ./lid { Lid, Surface, ticks_per_second }
+import ./lid { Lid, Surface, falling_speed, ticks_per_second }
 import ./nights { Utensil }
 import ./pieces { Piece }
 
 const max_ticks = 30 * ticks_per_second
-
-// Any slower than this, the lid falls flat.
-const falling_speed = 24.0
 
 pub type Struck = utensil(Utensil) | fixture(Thing)
 pub data Clatter { tick: Int, struck: Struck, at: Vector }

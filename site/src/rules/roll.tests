@@ -60,6 +60,13 @@ test "the roll ends at the pan, with the speed that's left as its knock" {
   expect roll.knock == 76
 }
 
+test "a lid that drops onto the pan off the armchair gives it the faintest knock" {
+  roll = sound_roll(:monday, [12, 4], [Piece { utensil: :towel, x: 320, y: 210, angle: 240 }])
+  expect roll.clatters.map(it => it.struck) is [.., :fixture(:chair), :fixture(:pan)]
+  expect roll.poses.last() is some(last) and last.speed < 12.0
+  expect roll.knock == 10
+}
+
 data Move { utensil: Utensil, tick: u8, angle: Angle }
 
 // Pieces that are scattered at random are seldom hit, so this lays each one in the lid's way.
