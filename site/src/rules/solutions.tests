@@ -1,4 +1,4 @@
-import ./coins { Hour, hours, max_coins }
+import ./coins { hours }
 
 test "every piece of a solution fits, and the lid touches those and the pan alone" {
   night = each(Night.all)
@@ -18,4 +18,13 @@ test "after Monday, no two neighboring stacks of coins win without a utensil" {
       }
     }
   }
+}
+
+test "each way of winning fits, lies on the player's grid, and bears out the forecast" {
+  (night, coins, pieces) =
+    each(other_ways + Night.all.map(it => (it, plan(it).coins, plan(it).pieces)))
+  way = Arrangement(night, plan: Plan { coins, pieces })
+  expect way.pieces == pieces
+  expect pieces.all(it => it.moved_to(it.center()).aimed_at(it.tip()) == it)
+  expect bears_out_forecast(way)
 }
