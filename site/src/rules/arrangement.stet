@@ -15,6 +15,13 @@ pub type Arrangement {
   claim every utensil: Utensil {
     @pieces.count(piece => piece.utensil == utensil) <= @night.unpacked(utensil)
   }
+  // No utensil lies on a fixture, or on another utensil.
+  claim every piece in @pieces {
+    every fixture in kitchen.on(@night).fixtures { not piece.overlaps(fixture.shape) }
+  }
+  claim every i, piece in @pieces {
+    every j, other in @pieces { i == j or not piece.overlaps(other.shape()) }
+  }
 
 // An arrangement as it's written down, which may ask for more than the night allows.
 pub data Plan { coins: List<Hour> = [], pieces: List<Piece> = [] }
@@ -22,6 +29,8 @@ pub Plan is Json
 
 // Follows as much of the plan as the rules allow.
 pub fn Arrangement.new(night: Night, plan: Plan = Plan {}) -> Arrangement {
+  claim result.night == night
+
   var arrangement = Arrangement { night }
   for hour in plan.coins { arrangement.add_coin(hour) }
   for piece in plan.pieces { arrangement.lay(piece) }
@@ -54,6 +63,9 @@ pub fn Arrangement.has_room_for(self, piece: Piece) -> Bool {
 
 // Returns false if the drawer has no such utensil, or if something is in the way.
 pub fn Arrangement.lay(edit self, piece: Piece) -> ignorable Bool {
+  claim result == (old @in_drawer(piece.utensil) > 0 and old @has_room_for(piece))
+  claim @pieces == if result { old @pieces + [piece] } else { old @pieces }
+
   if @in_drawer(piece.utensil) == 0 or not @has_room_for(piece) { return false }
   @pieces.push(piece)
   true

@@ -42,3 +42,21 @@ test "a nudge hops over the table, and stops at the wall" {
   expect Arrangement(:monday).next_fit(board(470, 410), Vector(0, 10)) == board(470, 530)
   expect Arrangement(:monday).next_fit(board(470, 35), Vector(0, -10)) is none
 }
+
+// The claims take `overlaps` on trust, and it only looks at thirteen points along a utensil.
+test "overlaps notices a corner that's 2 units into a utensil, and none that's outside it" {
+  (utensil, half_length, half_width) = each(
+    (Utensil.spoon, 40, 12.0),
+    (Utensil.board, 58, 8.0),
+    (Utensil.pin, 42, 11.0),
+    (Utensil.towel, 20, 32.0),
+  )
+  angle = each(0, 35, 90, 200)
+  (piece, along) = (Piece { utensil, x: 500, y: 300, angle }, Vector.toward(angle))
+  for offset in -half_length..=half_length {
+    middle = Vector(500, 300) + along * F64(offset)
+    inside = middle + along.turned_right() * (half_width - 2.0)
+    outside = middle + along.turned_right() * (half_width + 0.1)
+    expect piece.overlaps(:block(inside, inside)) and not piece.overlaps(:block(outside, outside))
+  }
+}
