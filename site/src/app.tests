@@ -74,6 +74,14 @@ test "a loss in one tab doesn't erase a win that another made meanwhile" {
   expect tonight(first) == "Tue"
 }
 
+test "if two tabs arrange the same night, the later change is kept" {
+  (first, second) = (open_tab("/"), open_tab("/"))
+  stack(first, [6, 6])
+  stack(second, [3])
+  first.reload()
+  expect first.texts(css(".stacked")) == ["×2"]
+}
+
 test "a save that can't be read gives a fresh season" {
   tab = open_tab("/")
   tab.store(:local, "season", "crumbs")

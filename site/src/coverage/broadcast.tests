@@ -65,6 +65,14 @@ test "stopping keeps the arrangement, and the next broadcast starts from the top
   expect clock(tab) == "0:00"
 }
 
+test "stopping a broadcast records nothing, even once she has woken at the peak" {
+  tab = on_air()
+  tab.click("Replay")
+  wait(1s)
+  tab.click("Stop and rearrange")
+  expect tab.count(css(".trophy[aria-label=unbaked]")) == 7
+}
+
 test "a balanced lid has no roll to jump to" {
   tab = open_tab("/")
   stack(tab, [9])
@@ -75,11 +83,16 @@ test "a balanced lid has no roll to jump to" {
 test "the choice of sound is kept, and a spoken broadcast runs to its end" {
   set_time_limit(2m)
   tab = open_tab("/")
+  expect tab.attribute("Spoken commentary", "aria-pressed") == "false"
   tab.click("Spoken commentary")
   tab.reload()
   expect tab.attribute("Spoken commentary", "aria-pressed") == "true"
   tab.set_frame_rate(5)
   tab.click("Play")
-  wait(45s)
+
+  // Without voices, the rise would have ended after 11 seconds.
+  wait(15s)
+  expect tab.attribute("The rise", "aria-pressed") == "true"
+  wait(30s)
   expect tab.is_visible("She woke early")
 }

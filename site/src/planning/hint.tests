@@ -14,3 +14,9 @@ test "Desmond's coins leave the utensils alone, and his help can be undone" {
   tab.click("Undo")
   expect tab.is_visible("Utensil 1, a board")
 }
+
+test "each tip names the number of coins in its night's solution" {
+  night = each(Night.all)
+  numbers = ["no", "one", "two", "three", "four", "five", "six", "seven", "eight", "nine"]
+  expect tip(night).lower_ascii().contains("{numbers[solution(night).coins.size]} coins")
+}

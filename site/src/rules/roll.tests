@@ -39,6 +39,20 @@ test "a spoon sends the lid off the end of its handle" {
   expect leaving?.heading.degrees().round() == -90.0
 }
 
+test "a spoon's handle doesn't catch the lid" {
+  expect eastward(1, pieces: [Piece { utensil: :spoon, x: 300, y: 260, angle: 270 }]) == eastward(1)
+}
+
+test "a rolling pin does nothing when the lid comes back over it" {
+  pin = Piece { utensil: :pin, x: 300, y: 250, angle: 90 }
+  roll = eastward(1, pieces: [pin, Piece { utensil: :board, x: 400, y: 250, angle: 90 }])
+  expect roll.clatters[..2].map(it => it.struck) == [:utensil(:pin), :utensil(:board)]
+
+  way_back = roll.poses[roll.clatters[1].tick..]
+  expect way_back.any(pose => pin.shape().gap(pose.at) < 0.0)
+  for i in 1..way_back.size { expect way_back[i].speed < way_back[i - 1].speed }
+}
+
 test "a rolling pin speeds the lid up, and straightens it for a while" {
   roll = eastward(4, pieces: [Piece { utensil: :pin, x: 250, y: 250, angle: 90 }])
   expect passing(roll, 260.0).speed > lid.launch_speed
