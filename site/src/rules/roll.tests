@@ -81,6 +81,18 @@ test "a lid that drops onto the pan off the armchair gives it the faintest knock
   expect roll.knock == 10
 }
 
+test "a lid that a spoon carries against the pan rings it" {
+  roll = sound_roll(
+    :monday,
+    [3, 3, 3],
+    [
+      Piece { utensil: :spoon, x: 745, y: 535, angle: 270 },
+      Piece { utensil: :spoon, x: 780, y: 385, angle: 10 },
+    ],
+  )
+  expect roll.clatters.map(it => it.struck) == [:utensil(:spoon), :utensil(:spoon), :fixture(:pan)]
+}
+
 data Move { utensil: Utensil, tick: u8, angle: Angle }
 
 // Pieces that are scattered at random are seldom hit, so this lays each one in the lid's way.
