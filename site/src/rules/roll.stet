@@ -35,6 +35,11 @@ spec fn is_in_the_open(arrangement: Arrangement, at: Vector) -> Bool {
     and not arrangement.pieces.any(it => it.utensil == :board and it.shape().gap(at) < 7.0)
 }
 
+// The pan is within the lid's radius of this point.
+spec fn is_at_the_pan(fixtures: [Fixture], at: Vector) -> Bool {
+  fixtures.any(it => it.thing == :pan and it.shape.gap(at) < 14.0)
+}
+
 pub fn run(arrangement: Arrangement) -> Roll {
   claim never uses Clock
   claim never uses Random
@@ -45,6 +50,12 @@ pub fn run(arrangement: Arrangement) -> Roll {
   // Only a balanced lid stays put, and one that never left the bowl wakes nobody.
   claim result.poses.is_empty() == (coins.lean(arrangement.coins) is none)
   claim if result.poses.is_empty() or result.fell_back { result.knock is none }
+
+  // A lid that lands clear of the pan never touches it in silence.
+  spec fixtures = kitchen.on(arrangement.night).fixtures
+  claim result.knock is not none or every pose in result.poses {
+    is_at_the_pan(fixtures, result.poses[0].at) or not is_at_the_pan(fixtures, pose.at)
+  }
 
   room = kitchen.on(arrangement.night)
   (east, south) = coins.lean(arrangement.coins) else return Roll {}
@@ -57,10 +68,13 @@ pub fn run(arrangement: Arrangement) -> Roll {
   landing = topple(room.bowl, Vector(east, south).unit())
   if crushing(solids, landing) is some(solid) { return fall_back(room.bowl, landing, solid) }
 
+  spec landed = landing.at
   var rolling = Rolling { lid: landing }
   rolling.record_pose()
   for _ in 0..max_ticks {
     invariant rolling.has_kept_clear_of(solids)
+    invariant rolling.roll.poses.size > 0 and identical(rolling.roll.poses[0].at, landed)
+    invariant is_at_the_pan(room.fixtures, landed) or rolling.has_rung_if_touched(room.fixtures)
 
     rolling.step(curl, laid, room.fixtures, solids)
     if rolling.is_over() { break }
@@ -117,8 +131,15 @@ spec fn Rolling.has_kept_clear_of(self, solids: [Solid]) -> Bool {
   is_clear_of(solids, @lid.at) and every pose in @roll.poses { is_clear_of(solids, pose.at) }
 }
 
+spec fn Rolling.has_rung_if_touched(self, fixtures: [Fixture]) -> Bool {
+  @roll.knock is not none
+    or (not is_at_the_pan(fixtures, @lid.at)
+      and every pose in @roll.poses { not is_at_the_pan(fixtures, pose.at) })
+}
+
 fn Rolling.step(edit self, curl: F64, laid: [Piece], fixtures: [Fixture], solids: [Solid]) {
   claim if old @has_kept_clear_of(solids) { @has_kept_clear_of(solids) }
+  claim if old @has_rung_if_touched(fixtures) { @has_rung_if_touched(fixtures) }
 
   start = @lid.at
   @lid.advance(curl)

@@ -135,6 +135,7 @@ fn expect_sound_roll(arrangement: Arrangement) {
   at_pan = roll.clatters.filter(it => it.struck == :fixture(:pan))
   expect at_pan.size == if roll.knock is none { 0 } else { 1 }
   expect at_pan.all(it => it.tick == roll.poses.size - 1 and it.at.distance_to(room.pan) < 46.0)
+  expect roll.poses.count(pose => pose.at.distance_to(room.pan) < 46.0) <= at_pan.size
 
   start = roll.poses.first()?.at else return
   if roll.fell_back {
