@@ -147,15 +147,18 @@ fn Rolling.step(edit self, curl: F64, laid: [Piece], fixtures: [Fixture], solids
     if not @lid.is_carried() { @meet_piece(piece) }
   }
 
-  if solids.any(solid => @lid.touches(solid.shape)) {
+  is_touching = solids.any(solid => @lid.touches(solid.shape))
+  if is_touching and not @lid.is_carried() {
     for fixture in fixtures {
-      if not @lid.is_carried() and @roll.knock is none { @meet_fixture(fixture) }
+      if fixture.thing != :pan { @bounce_off(fixture) }
     }
-
-    // A bounce off one thing, or a ride on a spoon, may have forced the lid into another.
-    if crushing(solids, @lid) is some(solid) { @jam(start, solid) }
   }
 
+  // A spoon carries the lid past whatever else it brushes, but the pan rings at any touch.
+  if fixtures.any(it => it.thing == :pan and @lid.touches(it.shape)) { @ring_pan() }
+
+  // A bounce off one thing, or a ride on a spoon, may have forced the lid into another.
+  if is_touching and crushing(solids, @lid) is some(solid) { @jam(start, solid) }
   @record_pose()
 }
 
@@ -191,15 +194,15 @@ table surface_of(thing: Thing) -> Surface {
   else                    => :hard
 }
 
-fn Rolling.meet_fixture(edit self, fixture: Fixture) {
-  if fixture.thing == :pan {
-    if not @lid.touches(fixture.shape) { return }
-    @roll.knock = @lid.knock()
-  } else if not @lid.bounce_off(fixture.shape, surface_of(fixture.thing)) {
-    return
+fn Rolling.bounce_off(edit self, fixture: Fixture) {
+  if @lid.bounce_off(fixture.shape, surface_of(fixture.thing)) {
+    @record_clatter(:fixture(fixture.thing))
   }
+}
 
-  @record_clatter(:fixture(fixture.thing))
+fn Rolling.ring_pan(edit self) {
+  @roll.knock = @lid.knock()
+  @record_clatter(:fixture(:pan))
 }
 
 fn Rolling.record_pose(edit self) {
