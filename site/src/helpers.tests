@@ -8,10 +8,18 @@ pub fn stack(tab: BrowserTab, hours: [Int]) {
 // The points of a polyline.
 pub fn line(tab: BrowserTab, selector: Str) -> List<Vector> {
   text = tab.attribute(css(selector), "points") else panic("that isn't a polyline")
-  text.words().list().map(point => {
-    (x, y) = point.cut(',')
-    Vector { x: x.to_float() else panic("no x"), y: y?.to_float() else panic("no y") }
-  })
+  text.words().list().map(parse_point)
+}
+
+// Where a drawing has been put.
+pub fn position(tab: BrowserTab, selector: Str) -> Vector {
+  text = tab.attribute(css(selector), "transform") else panic("that has no transform")
+  parse_point(text.cut(')').0.strip_prefix("translate(") else panic("that isn't moved"))
+}
+
+fn parse_point(point: Str) -> Vector {
+  (x, y) = point.cut(',')
+  Vector { x: x.to_float() else panic("no x"), y: y?.to_float() else panic("no y") }
 }
 
 // Moves the pointer to a place on the kitchen floor.

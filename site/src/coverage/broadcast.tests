@@ -1,5 +1,6 @@
-import test_tabs { BrowserTab, css, open_tab, wait }
-import ../helpers { line, stack }
+import test_tabs { BrowserTab, becomes_true, css, open_tab, wait }
+import ../helpers { line, position, stack }
+import ../rules/geometry { block }
 
 with test_tabs
 
@@ -71,6 +72,18 @@ test "stopping a broadcast records nothing, even once she has woken at the peak"
   wait(1s)
   tab.click("Stop and rearrange")
   expect tab.count(css(".trophy[aria-label=unbaked]")) == 7
+}
+
+test "a lid that dies against a box lies down beside it" {
+  tab = open_tab("/")
+  tab.set_frame_rate(5)
+  tab.click("Clear everything")
+  stack(tab, [7, 9])
+  for step in ["Play", "The roll"] { tab.click(step) }
+  expect becomes_true(20s, () => tab.count(css(".baker.awake")) == 1)
+
+  // The lid is drawn with a radius of 24, and the box's corner is at (220, 500).
+  expect block(220, 500, 90, 80).gap(position(tab, ".screen .lid")) >= 24.0
 }
 
 test "a balanced lid has no roll to jump to" {
