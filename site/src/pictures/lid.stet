@@ -23,9 +23,9 @@ pub view LidFace(coins: [Hour]) {
 
 // On its edge the lid looks narrow. Once it stops, it rocks back and wobbles down flat.
 pub view RollingLid(roll: Roll, rolled: F64, coins: [Hour]) {
-  pose = roll.pose_at(rolled) else return
+  (some(pose), some(rest)) = (roll.pose_at(rolled), roll.rest) else return
   fallen = ((rolled - roll.seconds()) / 1.2).clamp(0.0, 1.0)
-  at = pose.at - pose.heading * (18.0 * fallen.sqrt())
+  at = pose.at.mix(rest, fallen.sqrt())
   turn = pose.heading.degrees() + 900.0 * fallen * fallen
   spin = 480.0 * min(rolled, roll.seconds())
 

@@ -10,17 +10,22 @@ import ./pieces { Piece }
 
 const max_ticks = 30 * ticks_per_second
 
+// How far a stopped lid travels as it wobbles down flat.
+const wobble_reach = 18.0
+
 pub type Struck = utensil(Utensil) | fixture(Thing)
 pub data Clatter { tick: Int, struck: Struck, at: Vector }
 pub data Pose { at: Vector, heading: Vector, speed: F64 }
 
 // There's a pose for each tick, and none at all if the lid never toppled. `knock` is none unless
-// it reached the pan, and `fell_back` says that it had no room to land.
+// it reached the pan, `fell_back` says that it had no room to land, and `rest` is where it ends up
+// lying flat.
 pub data Roll {
   poses: List<Pose> = [],
   clatters: List<Clatter> = [],
   knock: Knock? = none,
   fell_back: Bool = false,
+  rest: Vector? = none,
 }
 
 // Something that the lid can't pass through, which is a fixture or a board.
@@ -46,6 +51,10 @@ pub fn run(arrangement: Arrangement) -> Roll {
 
   // Once it has left the bowl, the lid is never inside a fixture or a board.
   claim result.fell_back or every pose in result.poses { is_in_the_open(arrangement, pose.at) }
+  claim match result.rest {
+    some(rest) => result.fell_back or is_in_the_open(arrangement, rest)
+    none => result.poses.is_empty()
+  }
 
   // Only a balanced lid stays put, and one that never left the bowl wakes nobody.
   claim result.poses.is_empty() == (coins.lean(arrangement.coins) is none)
@@ -80,7 +89,7 @@ pub fn run(arrangement: Arrangement) -> Roll {
     if rolling.is_over() { break }
   }
 
-  rolling.roll
+  Roll { ..rolling.roll, rest: rolling.lid.at - rolling.lid.heading * wobble_reach }
 }
 
 pub fn loaf_from(arrangement: Arrangement, roll: Roll) -> Loaf {
@@ -118,6 +127,7 @@ fn fall_back(bowl: Vector, landing: Lid, solid: Solid) -> Roll {
     poses: [pose, Pose { ..pose, speed: 0.0 }],
     clatters: [Clatter { tick: 1, struck: solid.struck, at: landing.at }],
     fell_back: true,
+    rest: at - landing.heading * wobble_reach,
   }
 }
 

@@ -138,6 +138,8 @@ fn expect_sound_roll(arrangement: Arrangement) {
   expect roll.poses.count(pose => pose.at.distance_to(room.pan) < 46.0) <= at_pan.size
 
   start = roll.poses.first()?.at else return
+  (some(end), some(rest)) = (roll.poses.last()?.at, roll.rest) else panic("it never lay down")
+  expect (rest.distance_to(room.bowl) < 40.0) == roll.fell_back
   if roll.fell_back {
     expect roll.knock is none and roll.poses.all(pose => pose.at.distance_to(room.bowl) < 40.0)
   } else {
@@ -148,9 +150,10 @@ fn expect_sound_roll(arrangement: Arrangement) {
   for shape in room.fixtures.filter(it => it.thing != :bowl).map(it => it.shape) + boards {
     expect roll.poses.all(pose => shape.gap(pose.at) >= 7.0)
 
-    // Nor does it cross anything on its way out of the bowl.
+    // Nor does it cross anything on its way out of the bowl, or as it wobbles down.
     for tenth in 0..10 {
       expect shape.gap(room.bowl.mix(start, F64(tenth) / 10.0)) > 0.0
+      expect shape.gap(rest.mix(end, F64(tenth) / 10.0)) > 0.0
     }
   }
 }
