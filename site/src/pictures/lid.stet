@@ -21,7 +21,7 @@ pub view LidFace(coins: [Hour]) {
   }
 }
 
-// On its edge the lid looks narrow. Once it stops, it rocks back and wobbles down flat.
+// On its edge the lid looks narrow. Once it stops, it wobbles down flat.
 pub view RollingLid(roll: Roll, rolled: F64, coins: [Hour]) {
   (some(pose), some(rest)) = (roll.pose_at(rolled), roll.rest) else return
   fallen = ((rolled - roll.seconds()) / 1.2).clamp(0.0, 1.0)

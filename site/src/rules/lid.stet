@@ -8,6 +8,9 @@ pub const ticks_per_second = 60
 pub const radius = 14.0
 pub const launch_speed = 240.0
 
+// Lying flat, it covers more of the floor than it does on its edge.
+pub const flat_radius = 24.0
+
 // Any slower than this, the lid falls flat.
 pub const falling_speed = launch_speed * F64(faintest_knock) / 100.0
 

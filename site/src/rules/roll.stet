@@ -89,7 +89,7 @@ pub fn run(arrangement: Arrangement) -> Roll {
     if rolling.is_over() { break }
   }
 
-  Roll { ..rolling.roll, rest: rolling.lid.at - rolling.lid.heading * wobble_reach }
+  Roll { ..rolling.roll, rest: resting_place(solids, rolling.lid) }
 }
 
 pub fn loaf_from(arrangement: Arrangement, roll: Roll) -> Loaf {
@@ -129,6 +129,24 @@ fn fall_back(bowl: Vector, landing: Lid, solid: Solid) -> Roll {
     fell_back: true,
     rest: at - landing.heading * wobble_reach,
   }
+}
+
+// The lid rocks back if it can lie flat there, and otherwise goes whichever way has the most room.
+fn resting_place(solids: [Solid], stopped: Lid) -> Vector {
+  claim if is_clear_of(solids, stopped.at) { is_clear_of(solids, result) }
+
+  (back, side) = (stopped.heading * -1.0, stopped.heading.turned_right())
+  ways = [back, back + side, back - side, side]
+  places = ways.map(way => stopped.at + way.unit() * wobble_reach)
+    + ways.map(way => stopped.at - way.unit() * wobble_reach)
+  best = places.max_by(place => room_to_lie(solids, place)) else panic("there are eight places")
+  if crushing(solids, Lid { ..stopped, at: best }) is none { best } else { stopped.at }
+}
+
+fn room_to_lie(solids: [Solid], at: Vector) -> F64 {
+  var room = lid.flat_radius
+  for solid in solids { room = min(room, solid.shape.gap(at)) }
+  room
 }
 
 fn Rolling.is_over(self) -> Bool { @roll.knock is not none or @lid.speed < falling_speed }
