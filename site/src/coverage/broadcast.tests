@@ -1,6 +1,10 @@
+import json
 import test_tabs { BrowserTab, becomes_true, css, open_tab, wait }
 import ../helpers { line, position, stack }
+import ../rules/dough { Loaf }
 import ../rules/geometry { block }
+import ../rules/nights { Night }
+import ../rules/season { Season }
 
 with test_tabs
 
@@ -84,6 +88,23 @@ test "a lid that dies against a box lies down beside it" {
 
   // The lid is drawn with a radius of 24, and the box's corner is at (220, 500).
   expect block(220, 500, 90, 80).gap(position(tab, ".screen .lid")) >= 24.0
+}
+
+test "a lid that falls back is seen and said to be on the bowl" {
+  tab = open_tab("/")
+  tab.set_frame_rate(5)
+  four_wins = Season { best: Map.of(Night.all[..4], night => (night, Loaf { minutes_late: 0 })) }
+  tab.store(:local, "season", json.encode(four_wins))
+  tab.reload()
+
+  // On Friday there's a box just north of the bowl.
+  for step in ["Clear everything", "Add a coin at 12 o’clock", "Play", "The roll"] {
+    tab.click(step)
+  }
+
+  wait(2s)
+  expect position(tab, ".rim-lid").x == 500.0
+  expect tab.is_visible("It tips at 3:00, but there’s no room to land. It’s back on the bowl.")
 }
 
 test "a balanced lid has no roll to jump to" {
