@@ -119,16 +119,14 @@ pub view Broadcast(programme: Programme, on.finish, on.stop) {
   </div>
 }
 
-// The lid slides off in the last second before the roll.
 view Rim(programme: Programme, seconds: F64) {
   live strain =
     0.55 * programme.progress(:rise, seconds).powi(2) + 0.45 * programme.progress(:rim, seconds)
-  live tipped = (seconds + 1.0 - programme.start_of(:roll)).clamp(0.0, 1.0)
 
   <RimCamera
     coins={programme.arrangement.coins}
     strain={@strain}
-    tipped={if programme.topples() { @tipped } else { 0.0 }}
+    tipped={programme.tipped(seconds)}
     seconds={seconds}
   />
 }
