@@ -57,9 +57,14 @@ fn stalemate(programme: Programme) -> List<Cue> {
 
 fn play_by_play(programme: Programme) -> List<Cue> {
   start = programme.start_of(:roll)
-  var cues: List<Cue> = [
-    cue(start, :marjorie, "And it’s away, at {clock_text(programme.lift_time())}."),
-  ]
+  time = clock_text(programme.lift_time())
+  opening = if programme.roll.fell_back {
+    "It tips at {time}, but there’s no room to land. It’s back on the bowl."
+  } else {
+    "And it’s away, at {time}."
+  }
+
+  var cues: List<Cue> = [cue(start, :marjorie, opening)]
   for i, clatter in programme.roll.clatters {
     at = start + seconds_of(clatter.tick)
     is_final = clatter.struck is :fixture(:pan | :cat)

@@ -62,7 +62,10 @@ pub fn Programme.progress(self, segment: Segment, seconds: F64) -> F64 {
 // How far the lid has slid off the bowl, from 0 to 1. It goes in the last second before the roll.
 pub fn Programme.tipped(self, seconds: F64) -> F64 {
   if not @topples() { return 0.0 }
-  (seconds + 1.0 - @start_of(:roll)).clamp(0.0, 1.0)
+  rolled = seconds - @start_of(:roll)
+
+  // One that has no room to land gets halfway, and slides back.
+  if @roll.fell_back { 0.5 * max(0.0, 1.0 - rolled.abs()) } else { (1.0 + rolled).clamp(0.0, 1.0) }
 }
 
 // One moment of the broadcast. `clock` is the kitchen's time, and `rolled` is how many seconds ago
