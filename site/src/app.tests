@@ -82,6 +82,14 @@ test "if two tabs arrange the same night, the later change is kept" {
   expect first.texts(css(".stacked")) == ["×2"]
 }
 
+test "a coin that's added in a tab that was left open doesn't erase another tab's route" {
+  (first, second) = (open_tab("/"), open_tab("/"))
+  for step in ["Hint", "Set it all up"] { second.click(step) }
+  stack(first, [6])
+  second.reload()
+  expect second.is_visible("Utensil 1, a spoon") and second.texts(css(".stacked")) == ["×3", "×1"]
+}
+
 test "a save that can't be read gives a fresh season" {
   tab = open_tab("/")
   tab.store(:local, "season", "crumbs")
