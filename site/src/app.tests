@@ -90,6 +90,52 @@ test "a coin that's added in a tab that was left open doesn't erase another tab'
   expect second.is_visible("Utensil 1, a spoon") and second.texts(css(".stacked")) == ["×3", "×1"]
 }
 
+table Edit | button: Str {
+  coin     | "Add a coin at 6 o’clock"
+  spoon    | "Lay out a spoon"
+  clear    | "Clear everything"
+  undo     | "Undo"
+}
+
+// Each is an edit, and whether the second tab makes it.
+type Turns = List<(Edit, Bool)> where it.size <= 10
+
+fn coins_and_utensils(tab: BrowserTab) -> (List<Text>, Int) {
+  (tab.texts(css(".coin-count")), tab.count(css(".piece")))
+}
+
+test "two tabs work on one arrangement, and neither undoes the other's work" (turns: Turns) {
+  set_time_limit(2m)
+  tabs = [open_tab("/"), open_tab("/")]
+  var state = (1, 0), histories = [List<(Int, Int)>(), List<(Int, Int)>()]
+  for (change, is_second) in turns {
+    who = if is_second { 1 } else { 0 }
+    if change == :undo {
+      expect tabs[who].is_disabled("Undo") == histories[who].is_empty()
+    }
+
+    if tabs[who].is_disabled(change.button) { continue }
+    tabs[who].press_in(change.button, "enter")
+
+    before = state
+    state = match change {
+      :coin => (state.0 + 1, state.1)
+      :spoon => (state.0, state.1 + 1)
+      :clear => (0, 0)
+      :undo => histories[who].pop() else panic("there was nothing to undo")
+    }
+
+    if state != before {
+      if change != :undo { histories[who].push(before) }
+      histories[1 - who].clear()
+    }
+
+    for tab in tabs {
+      expect coins_and_utensils(tab) == (["{state.0} of 12"], state.1)
+    }
+  }
+}
+
 test "a save that can't be read gives a fresh season" {
   tab = open_tab("/")
   tab.store(:local, "season", "crumbs")
