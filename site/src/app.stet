@@ -25,7 +25,7 @@ view Page() {
           :morning(programme) => <Morning
             programme={programme}
             on.rearrange={game.rearrange()}
-            on.watch={game.play()}
+            on.watch={game.watch(programme)}
             on.advance={game.advance()}
           />
           :signing_off => <SignOff week={saved.week} on.revisit={game.open(:monday)}/>

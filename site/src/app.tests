@@ -74,12 +74,12 @@ test "a loss in one tab doesn't erase a win that another made meanwhile" {
   expect tonight(first) == "Tue"
 }
 
-test "if two tabs arrange the same night, the later change is kept" {
+test "if two tabs arrange the same night, both changes are kept" {
   (first, second) = (open_tab("/"), open_tab("/"))
   stack(first, [6, 6])
   stack(second, [3])
   first.reload()
-  expect first.texts(css(".stacked")) == ["×2"]
+  expect first.texts(css(".stacked")) == ["×2", "×2"]
 }
 
 test "a coin that's added in a tab that was left open doesn't erase another tab's route" {
@@ -136,6 +136,23 @@ test "two tabs work on one arrangement, and neither undoes the other's work" (tu
   }
 }
 
+test "Undo outlasts a loaf, and another tab's work on another night" {
+  (first, second) = (open_tab("/"), open_tab("/"))
+  win_monday(first)
+  second.click(night_tab("Tue"))
+  stack(second, [6])
+  for step in ["Rearrange", "Undo"] { first.click(step) }
+  expect first.is_visible("3 of 12") and second.is_visible("2 of 12")
+}
+
+test "watching it again shows the same run, even if another tab has rearranged the night" {
+  (first, second) = (open_tab("/"), open_tab("/"))
+  win_monday(first)
+  second.click("Clear everything")
+  for step in ["Watch it again", "Skip to the loaf"] { first.click(step) }
+  expect first.is_visible("She was up 4 minutes after the peak.")
+}
+
 test "a save that can't be read gives a fresh season" {
   tab = open_tab("/")
   tab.store(:local, "season", "crumbs")
@@ -150,6 +167,9 @@ test "the week can be played on when nothing can be saved" {
   expect not tab.is_disabled(night_tab("Tue"))
   tab.click("On to Tuesday")
   expect tonight(tab) == "Tue"
+  stack(tab, [6, 6])
+  tab.click("Undo")
+  expect tab.is_visible("2 of 12")
 }
 
 test "the laws open and close" {

@@ -27,13 +27,15 @@ fn cut_to(next: Stage) {
 pub fn open(night: Night) {
   cut_to(:planning)
   if night == setup.current.night { return }
-  setup.open(saved.week.arrangement(night))
+  setup.open(night)
   @track = []
 }
 
-pub fn play() {
+pub fn play() { watch(Programme(setup.current)) }
+
+pub fn watch(programme: Programme) {
   sound.warm_up()
-  cut_to(:on_air(Programme(setup.current)))
+  cut_to(:on_air(programme))
 }
 
 pub fn rearrange() { cut_to(:planning) }

@@ -1,29 +1,44 @@
-// The arrangement that the player is working on.
+// The arrangement that the player is working on. It's read from the saved season, so every tab has
+// the same one.
 import extra/undo
 import ../rules/arrangement { Arrangement }
 import ../rules/coins { Hour }
+import ../rules/nights { Night }
 import ../saved
 
-pub var current = saved.week.arrangement(saved.week.tonight())
+var night = saved.week.tonight()
+pub live current = saved.week.arrangement(@night)
+
+// The history leads up to `last_made`, which is this tab's latest edit.
 var history = undo.History<Arrangement>.new()
+var last_made: Arrangement? = none
 
 pub live can_undo = @history.can_undo()
 
-pub fn open(arrangement: Arrangement) {
-  @current = arrangement
-  @history.clear()
+// Undo mustn't reach back into another night, or erase what another tab has done since.
+task forget_history {
+  restart on @current
+
+  if @last_made != @current { @history.clear() }
 }
+
+pub fn open(next: Night) { @night = next }
 
 // Every edit goes through here, and is one step for Undo.
 pub fn change_to(next: Arrangement) {
   if next == @current { return }
   @history.record(@current)
-  @current = next
-  saved.keep_plan(next)
+  keep(next)
 }
 
 pub fn take_back() {
-  if @history.undo(edit @current) { saved.keep_plan(@current) }
+  var earlier = copy @current
+  if @history.undo(edit earlier) { keep(earlier) }
+}
+
+fn keep(arrangement: Arrangement) {
+  @last_made = arrangement
+  saved.keep_plan(arrangement)
 }
 
 pub fn clear() { change_to(Arrangement(@current.night)) }
