@@ -83,6 +83,13 @@ test "the keyboard lays, moves, turns and removes a utensil" {
   expect tab.count(css(".piece")) == 0 and not tab.is_disabled("Lay out a tea towel")
 }
 
+test "the arrows still move a utensil after a step is undone" {
+  tab = open_tab("/")
+  tab.press_in("Lay out a tea towel", "enter")
+  for key in ["right", "ctrl+z", "down"] { tab.press(key) }
+  expect place(tab) == "translate(515,285) rotate(10)"
+}
+
 test "a plain click lays one utensil, without a complaint" {
   tab = open_with_board()
   tab.click("Lay out a spoon")
