@@ -90,6 +90,31 @@ test "the arrows still move a utensil after a step is undone" {
   expect place(tab) == "translate(515,285) rotate(10)"
 }
 
+table Key | pressed: Str {
+  nudge   | "right"
+  turn    | "e"
+  remove  | "backspace"
+  undo    | "ctrl+z"
+  onward  | "tab"
+  back    | "shift+tab"
+}
+
+type Keys = List<Key> where it.size <= 8
+
+test "whatever keys are pressed, a utensil that has the focus is the selected one" (keys: Keys) {
+  set_time_limit(2m)
+  tab = open_tab("/")
+  for utensil in ["tea towel", "board"] { tab.press_in("Lay out a {utensil}", "enter") }
+  for key in keys {
+    tab.press(key.pressed)
+    for number in 1..=tab.count(css(".piece")) {
+      if tab.is_focused(css("#piece-{number}")) {
+        expect tab.count(css("#piece-{number} .selected")) == 1
+      }
+    }
+  }
+}
+
 test "a plain click lays one utensil, without a complaint" {
   tab = open_with_board()
   tab.click("Lay out a spoon")
