@@ -39,9 +39,18 @@ pub view Floor(track: [Vector]) {
 }
 
 view Movable(piece: Piece, number: Int) {
+  var has_focus = false
   live shown = hand.as_held(piece)
   live reach = half_length(piece.utensil)
   live is_selected = hand.selected == piece
+
+  // An Undo or a removal can put a different piece here without moving the focus.
+  task select_while_focused {
+    run while @has_focus
+    restart on piece
+
+    hand.select(piece)
+  }
 
   <g
     id="piece-{number}"
@@ -51,7 +60,8 @@ view Movable(piece: Piece, number: Int) {
     tabindex="0"
     role="button"
     aria-label="Utensil {number}, a {piece.utensil.label}"
-    on.focus={hand.select(piece)}
+    on.focus={@has_focus = true}
+    on.blur={@has_focus = false}
     on.keydown={press(event)}
     on.pointerdown={hand.grab(piece, event)}
     on.pointermove={hand.drag(event)}
