@@ -142,3 +142,18 @@ test "a finger moves a utensil on a phone, and a second finger doesn't drop it" 
   tab.finger_up()
   expect place(tab) == "translate(450,330) rotate(340)"
 }
+
+test "a second finger doesn't leave a turn hanging" {
+  tab = open_tab("/")
+  tab.click("Lay out a tea towel")
+  tab.resize(390, 800)
+  tab.finger_down(css("#floor"), 584.0, 292.0)
+  tab.finger_move(css("#floor"), 515.0, 400.0)
+  tab.finger_down(css("#floor"), 250.0, 400.0, finger: 2)
+  tab.finger_up(finger: 2)
+  tab.finger_move(css("#floor"), 515.0, 450.0)
+  tab.finger_up()
+  expect place(tab) == "translate(515,280) rotate(90)"
+  tab.reload()
+  expect place(tab) == "translate(515,280) rotate(90)"
+}
