@@ -157,3 +157,37 @@ test "a second finger doesn't leave a turn hanging" {
   tab.reload()
   expect place(tab) == "translate(515,280) rotate(90)"
 }
+
+type Interruption = key(Text) | touch(x: F64, y: F64)
+
+test "however a drag is interrupted, the floor ends up showing what's saved" {
+  set_time_limit(3m)
+  tab = open_with_board()
+  tab.click("Lay out a spoon")
+  tab.focus(css("#piece-1"))
+  tab.hover(each(css(".knob"), css("#piece-1 > g:not(.knob)"), "Lay out a rolling pin"))
+  tab.pointer_down()
+  point_to(tab, 350.0, 255.0)
+  interruption: Interruption = each(
+    :key("tab"),
+    :key("shift+tab"),
+    :key("right"),
+    :key("delete"),
+    :key("e"),
+    :touch(250.0, 400.0),
+    :touch(515.0, 280.0),
+  )
+  match interruption {
+    :key(key) => tab.press(key)
+    :touch(x, y) => {
+      tab.finger_down(css("#floor"), x, y)
+      tab.finger_up()
+    }
+  }
+
+  point_to(tab, 300.0, 255.0)
+  tab.pointer_up()
+  shown = (place(tab), line(tab, ".chalk"))
+  tab.reload()
+  expect shown == (place(tab), line(tab, ".chalk"))
+}
