@@ -31,7 +31,12 @@ var last_selected: Piece? = none
 // Any other change to the arrangement, such as an Undo, calls a drag off.
 live grip: Grip? = if @last_grip?.began_with == setup.current { @last_grip } else { none }
 
-pub live selected: Piece? = setup.current.pieces.first_where(piece => piece == @last_selected)
+// A piece stays selected while it's held, since its knob has to be there to hear the drop.
+pub live selected: Piece? = match @grip {
+  some(held) => held.original
+  none => setup.current.pieces.first_where(piece => piece == @last_selected)
+}
+
 pub live is_blocked = @grip is some(held) and not held.is_off_floor and held.landing() is none
 
 // The arrangement that letting go would leave.
