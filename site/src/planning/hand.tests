@@ -121,6 +121,24 @@ test "a plain click lays one utensil, without a complaint" {
   expect tab.count(css(".piece")) == 2 and not tab.is_visible("There’s no room for it there.")
 }
 
+test "a utensil that's dragged out and back stays in the drawer, until a click or a key lays it" {
+  tab = open_tab("/")
+  tab.hover("Lay out a board")
+  tab.pointer_down()
+  point_to(tab, 600.0, 200.0)
+  if each(false, true) { tab.press("escape") }
+  tab.hover("Lay out a board")
+  tab.pointer_up()
+  expect tab.count(css(".piece")) == 0
+  if each(false, true) {
+    tab.click("Lay out a board")
+  } else {
+    tab.press_in("Lay out a board", "enter")
+  }
+
+  expect tab.count(css(".piece")) == 1
+}
+
 test "a drag that's interrupted by a removal or a broadcast doesn't stick to the pointer" {
   tab = open_with_board()
   carry_board(tab, 350.0, 255.0)
