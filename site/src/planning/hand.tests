@@ -139,6 +139,19 @@ test "a utensil that's dragged out and back stays in the drawer, until a click o
   expect tab.count(css(".piece")) == 1
 }
 
+test "a press in the drawer lays a utensil just if it ends on the floor or never leaves" {
+  set_time_limit(2m)
+  (slot, floor, elsewhere) = (css(".slot:first-child"), css("#floor"), css("h1"))
+  (via, end) = (each(slot, floor, elsewhere), each(slot, floor, elsewhere))
+  tab = open_tab("/")
+  tab.hover(slot)
+  tab.pointer_down()
+  for target in [via, end] { tab.hover(target) }
+  tab.pointer_up()
+  expect tab.count(css(".piece"))
+    == if end == floor or (via == slot and end == slot) { 1 } else { 0 }
+}
+
 test "a drag that's interrupted by a removal or a broadcast doesn't stick to the pointer" {
   tab = open_with_board()
   carry_board(tab, 350.0, 255.0)
