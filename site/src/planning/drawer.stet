@@ -54,22 +54,34 @@ pub view Drawer() {
   </section>
 }
 
-// The browser also sends a click at the end of a drag, wherever that is.
-fn is_plain_click(event: PointerEvent) -> Bool {
-  event.click_count == 0 or (0.0 <= event.x <= event.width and 0.0 <= event.y <= event.height)
-}
-
 view Slot(utensil: Utensil) {
+  var was_dragged = false
   live left = setup.current.in_drawer(utensil)
   live is_packed = setup.current.night.unpacked(utensil) == 0
+
+  fn press(event: PointerEvent) {
+    @was_dragged = false
+    hand.grab_from_drawer(utensil, event)
+  }
+
+  fn move(event: PointerEvent) {
+    is_inside = 0.0 <= event.x <= event.width and 0.0 <= event.y <= event.height
+    if not is_inside { @was_dragged = true }
+    hand.drag(event)
+  }
+
+  // The browser also sends a click at the end of a drag. One from the keyboard has no count.
+  fn click(event: PointerEvent) {
+    if event.click_count == 0 or not @was_dragged { hand.lay_out(utensil) }
+  }
 
   <button
     class="plain slot"
     aria-label="Lay out a {utensil.label}"
     disabled={@left == 0}
-    on.click={if is_plain_click(event) { hand.lay_out(utensil) }}
-    on.pointerdown={hand.grab_from_drawer(utensil, event)}
-    on.pointermove={hand.drag(event)}
+    on.click={click(event)}
+    on.pointerdown={press(event)}
+    on.pointermove={move(event)}
     on.pointerup={hand.release(event)}
     on.pointercancel={hand.cancel()}
   >
