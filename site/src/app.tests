@@ -190,6 +190,14 @@ test "every stage fits a phone" {
   }
 }
 
+test "the loaf is in sight on a phone that's held sideways" {
+  tab = open_tab("/")
+  tab.resize(844, 390)
+  bake(tab)
+  loaf = tab.bounding_box(css(".loaf .crust"))
+  expect loaf.y + loaf.height <= tab.bounding_box(css(".controls")).y
+}
+
 test "on a phone, Play brings the commentary back into sight" {
   tab = open_tab("/")
   tab.resize(360, 740)
