@@ -198,6 +198,19 @@ test "the loaf is in sight on a phone that's held sideways" {
   expect loaf.y + loaf.height <= tab.bounding_box(css(".controls")).y
 }
 
+test "each stage opens with its whole picture in sight, on any shape of screen" {
+  set_time_limit(2m)
+  (width, height) = each((360, 640), (667, 375), (932, 430), (820, 1180), (880, 600), (1366, 650))
+  tab = open_tab("/")
+  tab.resize(width, height)
+  for step in ["Play", "Skip to the loaf", "Try again"] {
+    tab.click(step)
+    picture = tab.bounding_box(css(".screen"))
+    expect picture.width >= 320.0 and 0.0 <= picture.y <= F64(height) - picture.height
+    expect not picture.overlaps(tab.bounding_box(css(".controls")))
+  }
+}
+
 test "on a phone, Play brings the commentary back into sight" {
   tab = open_tab("/")
   tab.resize(360, 740)
