@@ -141,6 +141,9 @@ dialog h2 { font: 1.6rem var(--serif); }
   .desk { --dial-size: 1.15rem; display: contents; }
   .desk > .monitor { display: none; }
 
+  /* On a phone that's held sideways, the picture has to fit between the header and the controls. */
+  .screen { align-self: center; width: min(100%, max(20rem, (100svh - 11rem) * 1000 / 620)); }
+
   /* The drawer stays next to the floor, and Play stays in reach. */
   .screen, .drawer { order: -1; }
   .desk > .controls { position: sticky; bottom: 0; padding-block: 0.5rem; background: var(--night); }
