@@ -41,6 +41,9 @@ pub fn Arrangement.plan(self) -> Plan { Plan { coins: @coins, pieces: @pieces } 
 
 // Returns false if there are no coins left.
 pub fn Arrangement.add_coin(edit self, hour: Hour) -> ignorable Bool {
+  claim result == (old @coins.size < 12)
+  claim @coins == if result { old @coins + [hour] } else { old @coins }
+
   if @coins.size == max_coins { return false }
   @coins.push(hour)
   true
@@ -52,6 +55,10 @@ pub fn Arrangement.remove_coin(edit self, hour: Hour) {
 
 pub fn Arrangement.in_drawer(self, utensil: Utensil) -> Int {
   claim result >= 0
+
+  // Each utensil that's still unpacked is either in the drawer or on the floor.
+  claim result + @pieces.count(piece => piece.utensil == utensil)
+    == nights.kit(@night).count(it => it == utensil)
 
   @night.unpacked(utensil) - @pieces.count(piece => piece.utensil == utensil)
 }
@@ -83,6 +90,11 @@ pub fn Arrangement.without(self, piece: Piece?) -> Arrangement {
 
 // Moves or turns a piece, which keeps its place in the list. It stays put if there's no room.
 pub fn Arrangement.shift(edit self, piece: Piece, moved: Piece) {
+  claim @pieces.size == old @pieces.size
+  claim every i, before in old @pieces {
+    @pieces[i] == before or (before == piece and @pieces[i] == moved)
+  }
+
   index = @pieces.find(piece) else return
   if moved.utensil == piece.utensil and @without(piece).has_room_for(moved) {
     @pieces[index] = moved

@@ -5,7 +5,7 @@ test "the table is there on its last night, and leaves a bare patch on the next"
   expect bare_patches(:wednesday) == [block(360, 420, 220, 100)]
 }
 
-test "the lid has room to land on every side of the bowl" {
+test "nothing stands within 15 units of the bowl" {
   kitchen = on(each(Night.all))
   for fixture in kitchen.fixtures {
     if fixture.thing != :bowl { expect fixture.shape.gap(kitchen.bowl) > bowl_radius + 15.0 }

@@ -56,6 +56,11 @@ pub fn run(arrangement: Arrangement) -> Roll {
     none => result.poses.is_empty()
   }
 
+  // It only falls back if it strikes something as it lands.
+  claim if result.fell_back {
+    result.clatters.size == 1 and not is_in_the_open(arrangement, result.clatters[0].at)
+  }
+
   // Only a balanced lid stays put, and one that never left the bowl wakes nobody.
   claim result.poses.is_empty() == (coins.lean(arrangement.coins) is none)
   claim if result.poses.is_empty() or result.fell_back { result.knock is none }
@@ -107,6 +112,10 @@ fn topple(bowl: Vector, heading: Vector) -> Lid {
 fn solids_in(arrangement: Arrangement) -> List<Solid> {
   claim every at: Vector {
     if is_clear_of(result, at) { is_in_the_open(arrangement, at) }
+  }
+
+  claim every at: Vector {
+    if is_in_the_open(arrangement, at) { is_clear_of(result, at) }
   }
 
   fixtures = kitchen.on(arrangement.night).fixtures
