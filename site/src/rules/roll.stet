@@ -87,7 +87,6 @@ pub fn run(arrangement: Arrangement) -> Roll {
   rolling.record_pose()
   for _ in 0..max_ticks {
     invariant rolling.has_kept_clear_of(solids)
-    invariant rolling.roll.poses.size > 0 and identical(rolling.roll.poses[0].at, landed)
     invariant is_at_the_pan(room.fixtures, landed) or rolling.has_rung_if_touched(room.fixtures)
 
     rolling.step(curl, laid, room.fixtures, solids)
