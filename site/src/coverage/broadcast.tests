@@ -1,6 +1,6 @@
 import json
 import test_tabs { BrowserTab, becomes_true, css, open_tab, wait }
-import ../helpers { line, position, stack }
+import ../helpers { line, night_tab, position, stack }
 import ../rules/dough { Loaf }
 import ../rules/geometry { block }
 import ../rules/nights { Night }
@@ -70,12 +70,50 @@ test "stopping keeps the arrangement, and the next broadcast starts from the top
   expect clock(tab) == "0:00"
 }
 
-test "stopping a broadcast records nothing, even once she has woken at the peak" {
-  tab = on_air()
+// Monday's hint wakes her a minute before the peak, which earns a rosette.
+fn on_air_with_hint() -> BrowserTab {
+  tab = open_tab("/")
+  tab.set_frame_rate(5)
+  for step in ["Hint", "Set it all up", "Play"] { tab.click(step) }
+  tab
+}
+
+fn has_won_monday(tab: BrowserTab) -> Bool {
+  tab.count(css("[role=tab]:first-child .rosette")) == 1 and tab.is_enabled(night_tab("Tue"))
+}
+
+test "stopping during the replay keeps the win, and its track in the flour" {
+  tab = on_air_with_hint()
+  for step in ["Replay", "Stop and rearrange"] { tab.click(step) }
+  expect has_won_monday(tab)
+  expect line(tab, ".track")[..30] == line(tab, ".chalk")[..30]
+}
+
+test "reloading during the replay keeps the win" {
+  tab = on_air_with_hint()
   tab.click("Replay")
+  tab.reload()
+  expect has_won_monday(tab)
+}
+
+test "stopping while the lid rolls records nothing" {
+  tab = on_air_with_hint()
+  tab.click("The roll")
   wait(1s)
   tab.click("Stop and rearrange")
-  expect tab.count(css(".trophy[aria-label=unbaked]")) == 7
+  expect tab.count(css(".trophy[aria-label=unbaked]")) == 7 and tab.is_disabled(night_tab("Tue"))
+  expect line(tab, ".track").is_empty()
+}
+
+test "a worse try that's stopped during the replay doesn't cost the rosette" {
+  tab = on_air_with_hint()
+  for step in ["Replay", "Stop and rearrange", "Clear everything"] { tab.click(step) }
+  stack(tab, [3])
+  for step in ["Play", "Replay"] { tab.click(step) }
+  expect tab.texts(css(".figures .lit")) == ["78%"]
+  expect tab.is_visible("She’s up, at 3:08. That’s 57 minutes before the peak.")
+  tab.click("Stop and rearrange")
+  expect has_won_monday(tab)
 }
 
 test "a lid that dies against a box lies down beside it" {
