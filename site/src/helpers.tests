@@ -1,5 +1,15 @@
-import test_tabs { BrowserTab, css }
+import json
+import test_tabs { BrowserTab, css, open_blank_tab }
 import ./rules/geometry { Vector }
+import ./rules/season { Season }
+
+// Opens the page in a browser that has saved this season.
+pub fn open_season(season: Season) -> BrowserTab {
+  tab = open_blank_tab()
+  tab.store(:local, "season", json.encode(season))
+  tab.visit("/")
+  tab
+}
 
 pub fn stack(tab: BrowserTab, hours: [Int]) {
   for hour in hours { tab.click("Add a coin at {hour} o’clock") }

@@ -1,10 +1,12 @@
 import json
 import test_tabs { BrowserTab, becomes_true, css, open_tab, wait }
-import ../helpers { line, night_tab, position, stack }
+import ../helpers { line, night_tab, open_season, position, stack }
+import ../rules/arrangement { Plan }
 import ../rules/dough { Loaf }
 import ../rules/geometry { block }
 import ../rules/nights { Night }
 import ../rules/season { Season }
+import ../rules/solutions { solution }
 
 with test_tabs
 
@@ -114,6 +116,65 @@ test "a worse try that's stopped during the replay doesn't cost the rosette" {
   expect tab.is_visible("She’s up, at 3:08. That’s 57 minutes before the peak.")
   tab.click("Stop and rearrange")
   expect has_won_monday(tab)
+}
+
+fn on_air_on_tuesday(plan: Plan, best: Loaf? = none) -> BrowserTab {
+  var season = Season {}
+  season.record(:monday, Loaf { minutes_late: 0 })
+  if best is some(loaf) { season.record(:tuesday, loaf) }
+  season.plans[:tuesday] = plan
+  tab = open_season(season)
+  tab.set_frame_rate(4)
+  for step in [night_tab("Tue"), "Play"] { tab.click(step) }
+  tab
+}
+
+fn kept_on_tuesday(tab: BrowserTab) -> Int? {
+  json.decode<Season>(try tab.stored(:local, "season")).best.get(:tuesday)?.minutes_late
+}
+
+test "each kind of try is saved in the very frame that announces it, unless it's worse" {
+  set_time_limit(2m)
+
+  // These are how late the night's best loaf is, before and after. The van is 220 minutes late.
+  (plan, before, after): (Plan, Int?, Int?) = each(
+    (solution(:tuesday).plan(), none, 0),
+    (solution(:tuesday).plan(), 5, 0),
+    (Plan { coins: [9] }, none, 220),
+    (Plan { coins: [9] }, 5, 5),
+    (Plan {}, none, 220),
+  )
+  tab = on_air_on_tuesday(plan, best: before.map(minutes_late => Loaf { minutes_late }))
+  tab.click(if plan.coins.is_empty() { "The rim" } else { "The roll" })
+  while tab.count(css(".baker.awake, .scorecard")) == 0 {
+    expect kept_on_tuesday(tab) == before
+    wait(250ms)
+  }
+
+  expect kept_on_tuesday(tab) == after
+}
+
+test "however a win is watched and left, it's kept exactly if the broadcast got to her waking" {
+  set_time_limit(2m)
+  (steps, counts): (List<Text>, Bool) = each(
+    (["The roll", "watch"], false),
+    (["The roll", "watch", "watch"], true),
+    (["The roll", "watch", "Pause", "watch"], false),
+    (["Pause", "Replay"], true),
+    (["Replay", "The rise"], true),
+  )
+  exit = each("Stop and rearrange", "reload", night_tab("Mon"))
+  tab = on_air_on_tuesday(solution(:tuesday).plan())
+  for step in steps + [exit] {
+    match step {
+      "watch" => wait(4s)
+      "reload" => tab.reload()
+      else => tab.click(step)
+    }
+  }
+
+  expect (kept_on_tuesday(tab) is not none) == counts and tab.is_enabled(night_tab("Wed")) == counts
+  expect line(tab, ".track").is_empty() != (counts and exit == "Stop and rearrange")
 }
 
 test "a lid that dies against a box lies down beside it" {
