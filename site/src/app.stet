@@ -19,6 +19,7 @@ view Page() {
           :planning => <Planning track={game.track} on.play={game.play()}/>
           :on_air(programme) => <Broadcast
             programme={programme}
+            on.wake={game.count_try(programme)}
             on.finish={game.cut_loaf(programme)}
             on.stop={game.rearrange()}
           />

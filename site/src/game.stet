@@ -40,9 +40,14 @@ pub fn watch(programme: Programme) {
 
 pub fn rearrange() { cut_to(:planning) }
 
-pub fn cut_loaf(programme: Programme) {
+// A try counts once she's awake, or else when its loaf is cut. Counting it again changes nothing.
+pub fn count_try(programme: Programme) {
   @track = programme.roll.poses.map(pose => pose.at)
   saved.keep_loaf(programme.arrangement.night, programme.loaf())
+}
+
+pub fn cut_loaf(programme: Programme) {
+  count_try(programme)
   cut_to(:morning(programme))
 }
 

@@ -1,5 +1,5 @@
 // Fits the commentary to what happens in a broadcast.
-import ../coverage/programme { Programme, stirring_seconds }
+import ../coverage/programme { Programme }
 import ../rules/coins
 import ../rules/dough { Loaf, clock_text }
 import ../rules/roll { seconds_of }
@@ -99,7 +99,7 @@ fn aftermath(programme: Programme) -> List<Cue> {
 
   [
     cue(landed + 0.8, :desmond, knock_remark(programme.roll.knock)),
-    cue(landed + stirring_seconds, :marjorie, waking),
+    cue(programme.waking(), :marjorie, waking),
   ]
 }
 

@@ -15,7 +15,7 @@ const longest_frame_ms = 250.0
 // A line takes longer to say than to read, so voices slow everything before the topple.
 const spoken_pace = 0.6
 
-pub view Broadcast(programme: Programme, on.finish, on.stop) {
+pub view Broadcast(programme: Programme, on.wake, on.finish, on.stop) {
   var seconds = 0.0
   var is_paused = false
   live shot = programme.shot(@seconds)
@@ -57,6 +57,12 @@ pub view Broadcast(programme: Programme, on.finish, on.stop) {
     }
 
     await on.finish()
+  }
+
+  task announce_result {
+    run while programme.has_woken(@seconds)
+
+    on.wake()
   }
 
   <div class="screen" class.replaying={@shot.segment == :replay}>

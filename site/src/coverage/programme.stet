@@ -15,7 +15,7 @@ pub table Segment | label: Str {
 }
 
 // After the lid stops, the clock runs on for a few seconds until she wakes.
-pub const stirring_seconds = 2.5
+const stirring_seconds = 2.5
 const replay_speed = 0.25
 const replay_lead_in = 1.3
 
@@ -54,6 +54,11 @@ pub fn Programme.start_of(self, segment: Segment) -> F64 {
 
 pub fn Programme.length(self) -> F64 { @start_of(:replay) + @length_of(:replay) }
 
+pub fn Programme.waking(self) -> F64 { @start_of(:roll) + @roll.seconds() + stirring_seconds }
+
+// Whether the result is out. A balanced lid's broadcast ends with her still asleep.
+pub fn Programme.has_woken(self, seconds: F64) -> Bool { @topples() and seconds >= @waking() }
+
 // How much of a segment has been shown, from 0 to 1.
 pub fn Programme.progress(self, segment: Segment, seconds: F64) -> F64 {
   ((seconds - @start_of(segment)) / @length_of(segment)).clamp(0.0, 1.0)
@@ -82,6 +87,9 @@ pub data Shot {
 pub fn Shot.minute(self) -> Int { @clock.floor().to_int_clamped(0, dough.van_time) }
 
 pub fn Programme.shot(self, seconds: F64) -> Shot {
+  // She's never seen awake in a try that doesn't count yet.
+  claim if result.is_awake { @has_woken(seconds) }
+
   segment = Segment.all.last_where(it => @length_of(it) > 0.0 and @start_of(it) <= seconds)
     else Segment.rise
   part = @progress(segment, seconds)
@@ -90,7 +98,7 @@ pub fn Programme.shot(self, seconds: F64) -> Shot {
   match segment {
     :rise => Shot { segment, clock: last_minute * part, focus: bowl, zoom: 1.0 + 1.2 * ease(part) }
     :rim => Shot { segment, clock: last_minute + min(1.0, part * 1.25), focus: bowl }
-    :roll => @live_shot(seconds - @start_of(:roll))
+    :roll => @live_shot(seconds)
     :replay => @replay_shot(seconds - @start_of(:replay))
   }
 }
@@ -105,15 +113,16 @@ fn Programme.lid_at(self, rolled: F64) -> Vector {
 }
 
 // The camera pulls back to follow the lid, and then closes in on the baker.
-fn Programme.live_shot(self, rolled: F64) -> Shot {
-  stirred = ease((rolled - @roll.seconds()) / stirring_seconds)
+fn Programme.live_shot(self, seconds: F64) -> Shot {
+  rolled = seconds - @start_of(:roll)
+  stirred = ease(1.0 - (@waking() - seconds) / stirring_seconds)
   Shot {
     segment: :roll,
     clock: F64(@lift_time()) + F64(@wake_time() - @lift_time()) * stirred,
     focus: @lid_at(rolled).mix(kitchen.on(@arrangement.night).chair, stirred),
     zoom: 1.8 - 0.65 * ease(rolled) + 1.1 * stirred,
     rolled,
-    is_awake: stirred == 1.0,
+    is_awake: @has_woken(seconds),
   }
 }
 
