@@ -2,6 +2,7 @@ import widgets/tabs
 import widgets/toasts
 import widgets/tooltips
 import ./coverage/broadcast { Broadcast }
+import ./coverage/voices { BrowserVoice, Voice }
 import ./game
 import ./header { Header }
 import ./keys
@@ -9,6 +10,8 @@ import ./morning/morning { Morning }
 import ./morning/sign_off { SignOff }
 import ./planning/planning { Planning }
 import ./saved
+
+with Voice = BrowserVoice {}
 
 view Page() {
   <div class="studio dark" on.keydown={if game.stage is :planning { keys.press(event) }}>

@@ -1,6 +1,7 @@
 // The title, the week and the switches.
 import icons { Icon }
 import ./coverage/sound
+import ./coverage/voices
 import ./help { Help }
 import ./week { Week }
 
@@ -24,10 +25,10 @@ pub view Header() {
         class="icon ghost"
         aria-label="Spoken commentary"
         data-tip="Spoken commentary"
-        aria-pressed={sound.has_voices}
-        on.click={sound.toggle_voices()}
+        aria-pressed={voices.are_on}
+        on.click={voices.toggle()}
       >
-        <Icon name={if sound.has_voices { icons.mic } else { icons.mic_off }}/>
+        <Icon name={if voices.are_on { icons.mic } else { icons.mic_off }}/>
       </button>
       <button
         class="icon ghost"

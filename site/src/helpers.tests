@@ -1,5 +1,7 @@
 import json
 import test_tabs { BrowserTab, css, open_blank_tab }
+import ./commentary/script { Cue }
+import ./coverage/voices { Voice }
 import ./rules/geometry { Vector }
 import ./rules/season { Season }
 
@@ -42,3 +44,24 @@ pub fn bake(tab: BrowserTab) {
 
 pub fn night_tab(day: Str) -> Text { css("[role=tab]", text: day) }
 pub fn tonight(tab: BrowserTab) -> Text { tab.texts(css("[role=tab][aria-selected=true]"))[0] }
+
+pub data Utterance { words: Text, start: Moment, end: Moment, is_whole: Bool = true }
+
+// A voice that notes each line that it's given, and whether it was cut off.
+pub data FakeVoice { per_word: Duration = 400ms, heard: List<Utterance> = [] }
+
+pub FakeVoice is Voice {
+  fn start(edit self, cue: Cue) {
+    length = @per_word * cue.words.words().list().size
+    @heard.push(Utterance { words: cue.words, start: Clock.now(), end: Clock.now() + length })
+  }
+
+  fn is_speaking(self) -> Bool { @heard.any(line => line.end > Clock.now()) }
+
+  fn hush(edit self) {
+    now = Clock.now()
+    for edit line in @heard {
+      if line.end > now { line = Utterance { ..line, end: now, is_whole: false } }
+    }
+  }
+}

@@ -8,6 +8,7 @@ import ./floor_camera { FloorCamera }
 import ./gauges { Gauges }
 import ./programme { Programme, Segment }
 import ./sound
+import ./voices
 
 // A hidden tab gets no frames, so a long gap between two only counts for this much.
 const longest_frame_ms = 250.0
@@ -24,25 +25,21 @@ pub view Broadcast(programme: Programme, on.wake, on.finish, on.stop) {
 
   fn advance(elapsed: F64) {
     before = @seconds
-    @seconds += if sound.has_voices and @shot.rolled is none {
-      elapsed * spoken_pace
-    } else {
-      elapsed
-    }
+    @seconds += if voices.are_on and @shot.rolled is none { elapsed * spoken_pace } else { elapsed }
 
     sound.follow(programme.roll, programme.shot(before), @shot)
     for cue in @cues {
-      if before <= cue.at < @seconds { sound.speak(cue) }
+      if before <= cue.at < @seconds { voices.speak(cue) }
     }
   }
 
   fn jump_to(segment: Segment) {
-    sound.hush()
+    voices.hush()
     @seconds = programme.start_of(segment)
   }
 
   fn toggle_pause() {
-    sound.hush()
+    voices.hush()
     @is_paused = not @is_paused
   }
 

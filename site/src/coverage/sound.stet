@@ -1,14 +1,11 @@
-// The kitchen's clatter, and the commentators' voices.
+// The kitchen's clatter.
 import browser
 import storage
-import ../commentary/script { Cue }
 import ../rules/roll { Roll, Struck, seconds_of }
 import ./programme { Shot }
 
 live clatter_choice = storage.slot("clatter", true)
-live voices_choice = storage.slot("voices", false)
 pub live has_clatter = @clatter_choice.value
-pub live has_voices = @voices_choice.value
 
 // A browser allows sound only after a click or a key press, so this is made by the first Play.
 var audio: AudioContext? = none
@@ -18,11 +15,6 @@ pub fn warm_up() {
 }
 
 pub fn toggle_clatter() { @clatter_choice.set(not @has_clatter) }
-
-pub fn toggle_voices() {
-  hush()
-  @voices_choice.set(not @has_voices)
-}
 
 data Noise { pitch: F64, seconds: F64 }
 
@@ -64,20 +56,4 @@ fn strike(noise: Noise, loudness: F64, speed: F64) {
     tone.start(now)
     tone.stop(end)
   }
-}
-
-fn can_speak() -> Bool { @has_voices and window.supports("speechSynthesis") }
-
-// A line that comes while another is being spoken is left to its caption, so the voices never lag.
-pub fn speak(cue: Cue) {
-  if not can_speak() or window.speech_synthesis.speaking { return }
-  line = SpeechSynthesisUtterance(cue.words)
-  line.lang = "en-GB"
-  line.volume = 0.45
-  line.pitch = if cue.speaker == :marjorie { 1.2 } else { 0.7 }
-  window.speech_synthesis.speak(line)
-}
-
-pub fn hush() {
-  if can_speak() { window.speech_synthesis.cancel() }
 }

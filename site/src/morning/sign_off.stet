@@ -1,7 +1,7 @@
 // The end of the last broadcast.
 import ../commentary/booth { LiveBooth }
 import ../commentary/script { Cue }
-import ../coverage/sound
+import ../coverage/voices
 import ../pictures/loaf { LoafPicture, Rosette }
 import ../rules/nights { Night }
 import ../rules/season { Season }
@@ -53,7 +53,7 @@ pub view SignOff(week: Season, on.revisit) {
 
   task speak {
     while farewell.any(cue => cue.at >= @seconds) {
-      if farewell.first_where(it => it.at == @seconds) is some(due) { sound.speak(due) }
+      if farewell.first_where(it => it.at == @seconds) is some(due) { voices.speak(due) }
       await sleep(1s)
       @seconds += 1.0
     }
