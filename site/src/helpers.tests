@@ -1,5 +1,5 @@
 import json
-import test_tabs { BrowserTab, css, open_blank_tab }
+import test_tabs { BrowserTab, css, open_blank_tab, wait }
 import ./commentary/script { Cue }
 import ./coverage/voices { Voice }
 import ./rules/geometry { Vector }
@@ -63,5 +63,27 @@ pub FakeVoice is Voice {
     for edit line in @heard {
       if line.end > now { line = Utterance { ..line, end: now, is_whole: false } }
     }
+  }
+}
+
+pub data Captions { at: Moment, lines: List<Text> }
+
+// Reads the commentary box four times a second, until the target shows.
+pub fn read_captions(tab: BrowserTab, target: Str) -> List<Captions> {
+  var seen = List<Captions>()
+  while not tab.is_visible(target) {
+    seen.push(Captions { at: Clock.now(), lines: tab.texts(css(".booth p")) })
+    wait(250ms)
+  }
+
+  seen
+}
+
+// Each line that was heard was spoken whole and alone, with its caption showing throughout.
+pub fn expect_clear_speech(heard: [Utterance], seen: [Captions]) {
+  expect heard.filter(it => not it.is_whole) == []
+  for i in 1..heard.size { expect heard[i - 1].end <= heard[i].start }
+  for said in heard {
+    expect seen.filter(it => said.start < it.at < said.end and not it.lines.has(said.words)) == []
   }
 }

@@ -1,6 +1,7 @@
 import json
 import test_tabs { css, open_tab, wait }
-import ../helpers { bake, tonight }
+import ../coverage/voices { Voice }
+import ../helpers { FakeVoice, bake, expect_clear_speech, open_season, read_captions, tonight }
 import ../rules/dough { Loaf }
 
 with test_tabs
@@ -33,4 +34,19 @@ test "the standings give each night's own loaf, and count only the rosettes" {
     and tab.count(css(".screen .rosette")) == 3
   expect tab.texts(css(".scorecard dd"))
     == ["★ 140 mm", "★ 139 mm", "138 mm", "137 mm", "136 mm", "135 mm", "★ 139 mm"]
+}
+
+test "the voices wait for each other in the sign-off too" with Voice = FakeVoice {} {
+  set_time_limit(2m)
+  tab = open_season(Season { best: Map.of(Night.all, it => (it, Loaf { minutes_late: 0 })) })
+  for step in [
+    "Hint", "Set it all up", "Play", "Skip to the loaf", "Spoken commentary", "Sign off",
+  ] {
+    tab.click(step)
+  }
+
+  seen = read_captions(tab, "Good morning, Marjorie.")
+  wait(2s)
+  expect Voice.heard.map(it => it.words) == farewell.map(it => it.words)
+  expect_clear_speech(Voice.heard, seen)
 }
