@@ -1,7 +1,6 @@
 // Which stage of which night the page is showing.
 import ./coverage/programme { Programme }
 import ./coverage/sound
-import ./coverage/voices
 import ./planning/hand
 import ./planning/setup
 import ./rules/geometry { Vector }
@@ -16,7 +15,6 @@ pub var stage = Stage.planning
 pub var track: List<Vector> = []
 
 fn cut_to(next: Stage) {
-  voices.hush()
   hand.cancel()
   @stage = next
   if @stage is :planning { Window.focus("play") }

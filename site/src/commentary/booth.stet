@@ -2,9 +2,14 @@
 import ./phrases { Exchange }
 import ./script { Cue, Speaker }
 
-pub view Booth(exchange: Exchange, speaking: Speaker? = none) {
+pub view Booth(exchange: Exchange, speaking: Speaker? = none, unfinished: Text? = none) {
   <section class="booth" aria-label="Commentary" aria-live="polite">
-    <Seat name="Marjorie Pell" words={exchange.marjorie} is_quiet={speaking == :desmond}>
+    <Seat
+      name="Marjorie Pell"
+      words={exchange.marjorie}
+      is_quiet={speaking == :desmond}
+      unfinished={unfinished}
+    >
       <Marjorie/>
     </Seat>
     <Seat name="Desmond Oake" words={exchange.desmond} is_quiet={speaking == :marjorie}>
@@ -13,12 +18,17 @@ pub view Booth(exchange: Exchange, speaking: Speaker? = none) {
   </section>
 }
 
-pub view LiveBooth(cues: [Cue], seconds: F64) {
-  live said = cues.filter(cue => cue.at <= seconds)
+// While a line is being `voiced`, later captions wait their turn. Marjorie's calls can't, so they
+// go below a line that she's still saying.
+pub view LiveBooth(cues: [Cue], seconds: F64, voiced: Cue?) {
+  live said =
+    cues.filter(cue => cue.at <= if cue.is_call { seconds } else { voiced?.at else seconds })
+  live is_overtaken = voiced?.speaker == :marjorie and voiced != @said.last()
 
   <Booth
     exchange={Exchange(last_words(@said, :marjorie), last_words(@said, :desmond))}
-    speaking={@said.last()?.speaker}
+    speaking={(voiced else @said.last())?.speaker}
+    unfinished={if @is_overtaken { voiced?.words } else { none }}
   />
 }
 
@@ -26,7 +36,7 @@ fn last_words(said: [Cue], speaker: Speaker) -> Text {
   said.last_where(cue => cue.speaker == speaker)?.words else "…"
 }
 
-view Seat(name: Str, words: Str, is_quiet: Bool, children: view()) {
+view Seat(name: Str, words: Str, is_quiet: Bool, children: view(), unfinished: Text? = none) {
   <div class="seat" class.quiet={is_quiet}>
     <svg viewBox="-40 -40 80 80" aria-hidden="true" stroke-linecap="round">
       children()
@@ -35,7 +45,11 @@ view Seat(name: Str, words: Str, is_quiet: Bool, children: view()) {
         <path d="M-21-5v7M21-5v7M-9 17h1" stroke-width="7"/>
       </g>
     </svg>
-    <div><b>{name}</b><p key={words}>{words}</p></div>
+    <div>
+      <b>{name}</b>
+      if unfinished is some(earlier) { <p>{earlier}</p> }
+      <p key={words}>{words}</p>
+    </div>
   </div>
 }
 

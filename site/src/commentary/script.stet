@@ -9,7 +9,9 @@ import ./phrases
 const breath_seconds = 0.7
 
 pub type Speaker = marjorie | desmond
-pub data Cue { at: F64, speaker: Speaker, words: Text }
+
+// A call names what the lid strikes as it rolls.
+pub data Cue { at: F64, speaker: Speaker, words: Text, is_call: Bool = false }
 
 fn cue(at: F64, speaker: Speaker, words: Str) -> Cue { Cue { at, speaker, words } }
 
@@ -24,6 +26,18 @@ fn pick(lines: [Text], programme: Programme, salt: Size = 0) -> Text {
 pub fn write(programme: Programme) -> List<Cue> {
   if not programme.topples() { return build_up(programme) + stalemate(programme) }
   build_up(programme) + play_by_play(programme) + aftermath(programme) + analysis(programme)
+}
+
+// Which cue the voices go on to, once they've finished one. The roll won't wait for them, so a call
+// that fell meanwhile is left to its caption.
+pub fn next_to_speak(cues: [Cue], finished: Size, seconds: F64) -> Size {
+  // They always move on, and never pass over anything but a call.
+  claim result > finished
+  claim every i in finished + 1..result { cues.get(i)?.is_call == true }
+
+  var next = finished + 1
+  while cues.get(next) is some(line) and line.is_call and line.at <= seconds { next += 1 }
+  next
 }
 
 fn build_up(programme: Programme) -> List<Cue> {
@@ -69,7 +83,8 @@ fn play_by_play(programme: Programme) -> List<Cue> {
     at = start + seconds_of(clatter.tick)
     is_final = clatter.struck is :fixture(:pan | :cat)
     if is_final or at - cues[cues.size - 1].at >= breath_seconds {
-      cues.push(cue(at, :marjorie, pick(phrases.calls(clatter.struck), programme, salt: i)))
+      words = pick(phrases.calls(clatter.struck), programme, salt: i)
+      cues.push(Cue { at, speaker: :marjorie, words, is_call: true })
     }
   }
 

@@ -47,3 +47,18 @@ test "Desmond says how hard the knock was, and in the replay how it was timed" {
 }
 
 expect knock_remark(50).starts_with("A polite knock.")
+
+test "calls only fall while the lid rolls, when nothing waits for the voices" (
+  night: Night,
+  plan: Plan,
+) {
+  programme = Programme(Arrangement(night, plan: plan))
+  start = programme.start_of(:roll)
+  end = start + programme.roll.seconds()
+  expect write(programme).all(it => not it.is_call or start < it.at <= end)
+
+  // The topple takes a second, and the last wobble 1.2.
+  if programme.topples() {
+    expect not programme.waits_for_voices(start - 1.0, end + 1.2)
+  }
+}

@@ -18,29 +18,29 @@ const spoken_pace = 0.6
 
 pub view Broadcast(programme: Programme, on.wake, on.finish, on.stop) {
   var seconds = 0.0
+  var waited = 0.0
   var is_paused = false
   live shot = programme.shot(@seconds)
   live cues = script.write(programme)
+  live narration = voices.narrate(@cues, @seconds, is_paused: @is_paused)
   live is_on_rim = @shot.segment == :rim
 
   fn advance(elapsed: F64) {
-    before = @seconds
-    @seconds += if voices.are_on and @shot.rolled is none { elapsed * spoken_pace } else { elapsed }
-
-    sound.follow(programme.roll, programme.shot(before), @shot)
-    for cue in @cues {
-      if before <= cue.at < @seconds { voices.speak(cue) }
+    pace = if voices.are_on and @shot.rolled is none { spoken_pace } else { 1.0 }
+    next = @seconds + elapsed * pace
+    if @narration.speaking is not none and programme.waits_for_voices(@seconds, next) {
+      @waited += elapsed * pace
+      return
     }
+
+    before = @shot
+    @seconds = next
+    sound.follow(programme.roll, before, @shot)
   }
 
   fn jump_to(segment: Segment) {
-    voices.hush()
     @seconds = programme.start_of(segment)
-  }
-
-  fn toggle_pause() {
-    voices.hush()
-    @is_paused = not @is_paused
+    @narration.start_from(@seconds)
   }
 
   task play {
@@ -64,7 +64,7 @@ pub view Broadcast(programme: Programme, on.wake, on.finish, on.stop) {
 
   <div class="screen" class.replaying={@shot.segment == :replay}>
     if @is_on_rim {
-      <Rim programme={programme} seconds={@seconds}/>
+      <Rim programme={programme} seconds={@seconds} waited={@waited}/>
     } else {
       <FloorCamera programme={programme} shot={@shot}/>
     }
@@ -76,7 +76,7 @@ pub view Broadcast(programme: Programme, on.wake, on.finish, on.stop) {
       <time>"{clock_text(@shot.minute())}"</time>
     </p>
   </div>
-  <LiveBooth cues={@cues} seconds={@seconds}/>
+  <LiveBooth cues={@cues} seconds={@seconds} voiced={@narration.speaking}/>
   <div class="desk">
     <Gauges programme={programme} shot={@shot}/>
     <section class="monitor">
@@ -86,7 +86,7 @@ pub view Broadcast(programme: Programme, on.wake, on.finish, on.stop) {
       if @is_on_rim {
         <FloorCamera programme={programme} shot={@shot}/>
       } else {
-        <Rim programme={programme} seconds={@seconds}/>
+        <Rim programme={programme} seconds={@seconds} waited={@waited}/>
       }
     </section>
     <div class="segments" role="group" aria-label="Jump to">
@@ -110,7 +110,7 @@ pub view Broadcast(programme: Programme, on.wake, on.finish, on.stop) {
         class="icon"
         autofocus
         aria-label={if @is_paused { "Resume" } else { "Pause" }}
-        on.click={toggle_pause()}
+        on.click={@is_paused = not @is_paused}
       >
         <Icon name={if @is_paused { icons.play } else { icons.pause }}/>
       </button>
@@ -122,7 +122,8 @@ pub view Broadcast(programme: Programme, on.wake, on.finish, on.stop) {
   </div>
 }
 
-view Rim(programme: Programme, seconds: F64) {
+// The rim goes on trembling through the time that's `waited` for the voices.
+view Rim(programme: Programme, seconds: F64, waited: F64) {
   live strain =
     0.55 * programme.progress(:rise, seconds).powi(2) + 0.45 * programme.progress(:rim, seconds)
 
@@ -130,6 +131,6 @@ view Rim(programme: Programme, seconds: F64) {
     coins={programme.arrangement.coins}
     strain={@strain}
     tipped={programme.tipped(seconds)}
-    seconds={seconds}
+    seconds={seconds + waited}
   />
 }

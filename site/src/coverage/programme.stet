@@ -73,6 +73,17 @@ pub fn Programme.tipped(self, seconds: F64) -> F64 {
   if @roll.fell_back { 0.5 * max(0.0, 1.0 - rolled.abs()) } else { (1.0 + rolled).clamp(0.0, 1.0) }
 }
 
+// Whether going on from one time to another would take the pictures past what's being said. None of
+// these moments comes between the start of the topple and the end of the lid's last wobble.
+pub fn Programme.waits_for_voices(self, from: F64, to: F64) -> Bool {
+  var moments: List<F64> = [@start_of(:rim), @length()]
+  if @topples() {
+    moments += [@start_of(:roll) - 1.0, @waking(), @start_of(:replay)]
+  }
+
+  moments.any(moment => from < moment <= to)
+}
+
 // One moment of the broadcast. `clock` is the kitchen's time, and `rolled` is how many seconds ago
 // the lid toppled.
 pub data Shot {

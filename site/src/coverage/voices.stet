@@ -1,23 +1,54 @@
 // The commentators' voices.
 import browser
 import storage
+import tasks
 import ../commentary/script { Cue }
+
+// A voice that's still on one line after this long is taken to be stuck.
+const longest_line = 15s
 
 live choice = storage.slot("voices", false)
 pub live are_on = @choice.value
 
-pub fn toggle() {
-  hush()
-  @choice.set(not @are_on)
+pub fn toggle() { @choice.set(not @are_on) }
+
+// Speaks the cues that have fallen by `seconds`, one after another. A line that a pause cuts off
+// starts again afterward.
+pub helper narrate(cues: [Cue], seconds: F64, is_paused: Bool = false) {
+  // The first cue that's still to be finished.
+  var turn: Size = 0
+  live due: Cue? = if cues.get(@turn) is some(cue) and cue.at <= seconds { cue } else { none }
+
+  pub live speaking: Cue? = if @are_on { @due } else { none }
+
+  task speak {
+    run while not is_paused and @due is some(cue)
+    restart on @turn, @are_on
+
+    // If the browser's voice throws, the line is left to its caption, or its turn would never end.
+    if @are_on {
+      await tasks.isolated(() => await say(cue)) catch _ {}
+    }
+
+    @turn = script.next_to_speak(cues, @turn, seconds)
+  }
+
+  pub fn start_from(time: F64) {
+    @turn = cues.count(cue => cue.at < time)
+    speak.restart()
+  }
 }
 
-// A line that comes while another is being spoken is left to its caption, so the voices never lag.
-pub fn speak(cue: Cue) {
-  if @are_on and not Voice.is_speaking() { Voice.start(cue) }
-}
-
-pub fn hush() {
-  if @are_on { Voice.hush() }
+// However this ends, even by being stopped, it leaves the voice silent.
+fn say(cue: Cue) {
+  on_exit(() => Voice.hush())
+  Voice.start(cue)
+  await race(
+    () => await sleep(longest_line),
+    () => {
+      while Voice.is_speaking() { await sleep(100ms) }
+    },
+  )
 }
 
 pub port Voice {
@@ -38,7 +69,9 @@ pub BrowserVoice is Voice {
     speech.speak(line)
   }
 
-  fn is_speaking(self) -> Bool { synthesis() is some(speech) and speech.speaking }
+  fn is_speaking(self) -> Bool {
+    synthesis() is some(speech) and (speech.pending or speech.speaking)
+  }
 
   fn hush(self) {
     if synthesis() is some(speech) { speech.cancel() }

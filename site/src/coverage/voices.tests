@@ -1,6 +1,8 @@
 import test_tabs { BrowserTab, becomes_true, css, open_tab, wait }
 import ../commentary/script
-import ../helpers { FakeVoice, expect_clear_speech, open_season, read_captions }
+import ../helpers {
+  FakeVoice, Utterance, expect_clear_speech, night_tab, open_season, read_captions,
+}
 import ../rules/arrangement { Arrangement, Plan }
 import ../rules/pieces { Piece }
 import ../rules/season { Season }
@@ -72,7 +74,14 @@ test "a voice that never finishes gets 15 seconds a line, and doesn't slow the r
   set_time_limit(3m)
   Voice.per_word = 1h
   tab = on_air()
-  wait(55s)
+
+  // During a wait the fake's clock lags by up to a frame, so the exact limit is timed from here.
+  wait(14999ms)
+  expect Voice.heard.map(it => it.is_whole) == [true]
+  wait(1ms)
+  expect Voice.heard.map(it => it.is_whole) == [false, true]
+
+  wait(40s)
   expect becomes_true(10s, () => tab.is_visible("And it’s away, at 4:00."))
   away = Clock.now()
   expect becomes_true(10s, () => tab.is_visible("76%"))
@@ -80,8 +89,8 @@ test "a voice that never finishes gets 15 seconds a line, and doesn't slow the r
   expect (F64((Clock.now() - away).ms()) / 1000.0).is_near(rolled, 0.3)
 
   wait(61s)
-  expect tab.is_visible("136 mm") and Voice.heard.size == 8
-  expect Voice.heard.all(it => it.end - it.start == 15s)
+  expect tab.is_visible("136 mm")
+  expect Voice.heard.size == 8 and Voice.heard.all(it => 14750ms <= it.end - it.start <= 15s)
 }
 
 test "a missing voice holds nothing up" {
@@ -91,4 +100,57 @@ test "a missing voice holds nothing up" {
   tab.click("The roll")
   wait(15.5s)
   expect tab.is_visible("136 mm")
+}
+
+// The first word of each line that was begun, and whether it was left to finish.
+fn openings(heard: [Utterance]) -> List<(Text, Bool)> {
+  heard.map(it => (Text(it.words.cut(' ').0), it.is_whole))
+}
+
+test "a line that a pause cuts off is said again, and nothing is said meanwhile" {
+  tab = on_air()
+  wait(1s)
+  tab.click("Pause")
+  wait(1m)
+  tab.click("Resume")
+  wait(9s)
+  expect openings(Voice.heard) == [("Monday", false), ("Monday", true), ("It", true)]
+}
+
+test "after a jump the voices start from there, even if it's back to the same line" {
+  tab = on_air()
+  for segment in ["The rise", "Replay", "The rim"] {
+    wait(1s)
+    tab.click(segment)
+  }
+
+  expect openings(Voice.heard)
+    == [("Monday", false), ("Monday", false), ("Watch", false), ("We", true)]
+}
+
+test "switching off in any tab ends a wait, and switching on doesn't go back over old lines" {
+  Voice.per_word = 1h
+  tab = on_air()
+  tab.click("The rim")
+  wait(9s)
+  open_tab("/").click("Spoken commentary")
+  expect openings(Voice.heard) == [("Monday", false), ("We", false)]
+  wait(2s)
+  expect tab.is_visible("And it’s away, at 4:00.")
+  tab.click("Spoken commentary")
+  wait(1s)
+  expect Voice.heard.size == 2
+  wait(2s)
+  expect Voice.heard.size == 3 and tab.is_visible(Voice.heard[2].words)
+}
+
+test "while Desmond holds up her waking, the try doesn't count, and then it does at once" {
+  tab = on_air()
+  tab.click("The roll")
+  while not Voice.heard.any(it => it.words.starts_with("She’s up")) {
+    expect tab.is_disabled(night_tab("Tue"))
+    wait(250ms)
+  }
+
+  expect tab.is_enabled(night_tab("Tue")) and tab.count(css(".baker.awake")) == 1
 }

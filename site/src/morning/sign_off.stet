@@ -50,10 +50,10 @@ const heirs: List<(Int, Text)> = [
 
 pub view SignOff(week: Season, on.revisit) {
   var seconds = 0.0
+  live narration = voices.narrate(farewell, @seconds)
 
-  task speak {
+  task keep_time {
     while farewell.any(cue => cue.at >= @seconds) {
-      if farewell.first_where(it => it.at == @seconds) is some(due) { voices.speak(due) }
       await sleep(1s)
       @seconds += 1.0
     }
@@ -75,7 +75,7 @@ pub view SignOff(week: Season, on.revisit) {
       }
     </svg>
   </div>
-  <LiveBooth cues={farewell} seconds={@seconds}/>
+  <LiveBooth cues={farewell} seconds={@seconds} voiced={@narration.speaking}/>
   <div class="desk">
     <Standings week={week}/>
     <div class="controls"><button on.click={on.revisit()}>"Back to Monday"</button></div>
