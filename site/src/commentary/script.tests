@@ -1,6 +1,7 @@
 import ../rules/arrangement { Arrangement, Plan }
 import ../rules/kitchen
 import ../rules/nights { Night }
+import ../rules/pieces { Piece }
 
 expect timing(Loaf { minutes_late: -1 }) == "1 minute before the peak"
 expect timing(Loaf { minutes_late: 12 }) == "12 minutes after the peak"
@@ -61,4 +62,13 @@ test "calls only fall while the lid rolls, when nothing waits for the voices" (
   if programme.topples() {
     expect not programme.waits_for_voices(start - 1.0, end + 1.2)
   }
+}
+
+test "Desmond's remarks fit a lid that had no room to land" {
+  plan = Plan { coins: [3], pieces: [Piece { utensil: :board, x: 185, y: 250, angle: 90 }] }
+  cues = write(Programme(Arrangement(:monday, plan: plan)))
+  [.., on_knock, on_replay] = cues.filter(it => it.speaker == :desmond) else panic("he's silent")
+  expect on_knock.words == "No knock, then. It never left the bowl."
+  expect on_replay.words
+    == "There’s the tip, straight into the board, and back it goes. You must give a lid somewhere to land."
 }
