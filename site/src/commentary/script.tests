@@ -72,3 +72,22 @@ test "Desmond's remarks fit a lid that had no room to land" {
   expect on_replay.words
     == "There’s the tip, straight into the board, and back it goes. You must give a lid somewhere to land."
 }
+
+// A line that suits a lid on the floor can't suit one on the bowl, unless it's about the baker.
+test "after the tip, a lid that falls back and one that rolls share no line but the van's" {
+  var on_bowl = Set<Text>(), on_floor = Set<Text>()
+  for night in Night.all {
+    for hour in coins.hours {
+      for count in 1..=5 {
+        programme = Programme(Arrangement(night, plan: Plan { coins: List.filled(count, hour) }))
+        edit lines = if programme.roll.fell_back { on_bowl } else { on_floor }
+        for line in write(programme) {
+          if line.at >= programme.start_of(:roll) { lines.add(line.words) }
+        }
+      }
+    }
+  }
+
+  expect not on_bowl.is_empty()
+  for words in on_bowl { expect on_floor.has(words) == words.contains("removal van") }
+}

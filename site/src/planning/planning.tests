@@ -1,10 +1,13 @@
 import test_tabs { BrowserTab, css }
-import ../helpers { line, open_season }
-import ../rules/arrangement { Plan }
+import ../helpers { line, open_season, point_to, stack }
+import ../rules/arrangement { Arrangement, Plan }
 import ../rules/dough { Loaf }
+import ../rules/kitchen
 import ../rules/nights { Night }
 import ../rules/pieces { Piece }
+import ../rules/roll
 import ../rules/season { Season }
+import ../rules/solutions { solution }
 
 with test_tabs
 
@@ -41,4 +44,38 @@ test "an empty drawer doesn't ask for a utensil to be dragged" {
   for step in ["Hint", "Set it all up"] { tab.click(step) }
   expect tab.texts(css(".tools p"))
     == ["The drawer is empty. Choose a utensil on the floor to move it or turn it."]
+}
+
+test "whichever way the lid leans, the dial, the floor and the drawer agree with where it ends up" {
+  set_time_limit(2m)
+  night = each(Night.all)
+  bowl = kitchen.on(night).bowl
+  pieces: List<Piece> = each([board_by_bowl.moved_to(bowl - Vector(55, 0))], solution(night).pieces)
+  tab = open_night(night, Plan { pieces })
+  expect_true_preview(tab, Arrangement(night, plan: Plan { pieces }))
+  for hour in coins.hours {
+    stack(tab, [hour])
+    expect_true_preview(tab, Arrangement(night, plan: Plan { coins: [hour], pieces }))
+    tab.click("Undo")
+  }
+}
+
+fn expect_true_preview(tab: BrowserTab, arrangement: Arrangement) {
+  rest = roll.run(arrangement).rest
+  is_off = rest is some(at) and at.distance_to(kitchen.on(arrangement.night).bowl) > 40.0
+  expect tab.has_text(css(".topple"), "then curls") == is_off
+  expect tab.has_text(css(".topple"), "no room to land") == (rest is not none and not is_off)
+  expect line(tab, ".chalk").is_empty() != is_off
+  expect tab.is_visible(invitation) == (is_off and tab.count(css(".slot:enabled")) > 0)
+}
+
+test "the warning comes and goes with the dotted line during a drag" {
+  tab = open_night(:monday, Plan { coins: [3], pieces: [Piece { ..board_by_bowl, x: 600 }] })
+  point_to(tab, 600.0, 250.0)
+  tab.pointer_down()
+  for (x, is_in_the_way) in [(185.0, true), (400.0, false)] {
+    point_to(tab, x, 250.0)
+    expect line(tab, ".chalk").is_empty() == is_in_the_way
+    expect tab.has_text(css(".topple"), "no room to land") == is_in_the_way
+  }
 }
