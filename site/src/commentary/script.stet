@@ -2,7 +2,7 @@
 import ../coverage/programme { Programme }
 import ../rules/coins
 import ../rules/dough { Loaf, clock_text }
-import ../rules/roll { seconds_of }
+import ../rules/roll { name_of, seconds_of }
 import ./phrases
 
 // Calls that are closer together than this couldn't be read.
@@ -106,20 +106,24 @@ pub fn timing(loaf: Loaf) -> Text {
 
 fn aftermath(programme: Programme) -> List<Cue> {
   landed = programme.start_of(:roll) + programme.roll.seconds()
+  remark = if programme.roll.fell_back {
+    "No knock, then. It never left the bowl."
+  } else {
+    knock_remark(programme.roll.knock)
+  }
+
   waking = if programme.roll.knock is none {
     "Eight o’clock, and it’s the removal van that wakes her."
   } else {
     "She’s up, at {clock_text(programme.wake_time())}. That’s {timing(programme.loaf())}."
   }
 
-  [
-    cue(landed + 0.8, :desmond, knock_remark(programme.roll.knock)),
-    cue(programme.waking(), :marjorie, waking),
-  ]
+  [cue(landed + 0.8, :desmond, remark), cue(programme.waking(), :marjorie, waking)]
 }
 
 fn analysis(programme: Programme) -> List<Cue> {
   words = match programme.loaf().verdict() {
+    _ if programme.roll.obstacle() is some(struck) => "There’s the tip, straight into the {name_of(struck)}, and back it goes. You must give a lid somewhere to land."
     _ if programme.roll.knock is none => "This is as near as it came. You can see it wanting the pan. Wanting isn’t enough at this level."
     :early => "Nothing wrong with the line, as you see. It has simply arrived before the bread."
     :peak => "Watch it again. Head still, rim through the line. I’d put that beside anything from the rye seasons."

@@ -23,3 +23,4 @@ button {
 .less { --size: 1.9em; --out: -8em; border: 1px solid var(--dim); background: var(--raised); color: var(--flour); }
 .less:hover { background: var(--line); }
 .topple { color: var(--dim); font-size: 0.8rem; text-align: center; }
+.topple strong { color: var(--late); }

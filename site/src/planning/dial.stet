@@ -1,6 +1,8 @@
 // The lid from above, with a button at each mark for stacking coins.
 import ../rules/coins { Hour, hours, max_coins, stack_at }
 import ../rules/geometry { Vector }
+import ../rules/roll { name_of }
+import ./hand
 import ./setup
 
 pub view Dial() {
@@ -26,6 +28,10 @@ pub view Dial() {
   </div>
   <p class="topple" role="status">
     match coins.topples_toward(@stacked) {
+      _ if hand.preview_roll.obstacle() is some(struck) => {
+        article = if struck == :fixture(:box) { "A" } else { "The" }
+        <strong>"{article} {name_of(struck)} leaves the lid no room to land."</strong>
+      }
       some(hour) => "Topples toward {hour} o’clock, then curls to its right."
       none => "A balanced lid won’t topple. Weigh down one side."
     }

@@ -1,6 +1,7 @@
 // The utensils that are still unpacked, and the buttons for the one that's selected.
 import icons { Icon }
 import ../pictures/utensils { UtensilPicture }
+import ../rules/forecast
 import ../rules/nights { Utensil }
 import ./hand
 import ./setup
@@ -47,6 +48,10 @@ pub view Drawer() {
         >
           <Icon name={icons.x}/>
         </button>
+      } else if not forecast.has_chalk_line(hand.preview_roll) {
+        <p>"There’s no route until the lid can roll away from the bowl."</p>
+      } else if Utensil.all.all(utensil => setup.current.in_drawer(utensil) == 0) {
+        <p>"The drawer is empty. Choose a utensil on the floor to move it or turn it."</p>
       } else {
         <p>"Drag a utensil onto the dotted line, and turn it by its gold knob."</p>
       }

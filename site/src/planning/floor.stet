@@ -4,7 +4,6 @@ import ../pictures/room { Room }
 import ../pictures/svg { points }
 import ../rules/forecast
 import ../rules/kitchen
-import ../rules/roll
 import ../pictures/utensils { UtensilPicture, placement }
 import ../rules/geometry { Vector }
 import ../rules/pieces { Piece, half_length }
@@ -14,7 +13,7 @@ import ./setup
 pub view Floor(track: [Vector]) {
   live night = setup.current.night
   live room = kitchen.on(@night)
-  live chalk = forecast.chalk_line(roll.run(hand.preview))
+  live chalk = forecast.chalk_line(hand.preview_roll)
 
   <svg
     id="floor"

@@ -41,6 +41,7 @@ pub live is_blocked = @grip is some(held) and not held.is_off_floor and held.lan
 
 // The arrangement that letting go would leave.
 pub live preview: Arrangement = @grip?.outcome() else setup.current
+pub live preview_roll = roll.run(@preview)
 
 pub live from_drawer: Piece? = match @grip {
   some(held) if held.original is none and not held.is_off_floor => some(held.shown())

@@ -12,6 +12,7 @@ import ../rules/solutions { solution }
 with test_tabs
 
 const invitation = "Drag a utensil onto the dotted line, and turn it by its gold knob."
+const no_route = "There’s no route until the lid can roll away from the bowl."
 const board_by_bowl = Piece { utensil: :board, x: 185, y: 250, angle: 90 }
 
 // Every night before this one is won.
@@ -27,7 +28,7 @@ fn open_night(night: Night, plan: Plan) -> BrowserTab {
 test "a board that leaves no room to land is named, until it's put back" {
   tab = open_night(:monday, Plan { coins: [3], pieces: [board_by_bowl] })
   expect tab.texts(css(".topple")) == ["The board leaves the lid no room to land."]
-  expect tab.texts(css(".tools p")) == ["There’s no route until the lid can leave the bowl."]
+  expect tab.texts(css(".tools p")) == [no_route]
   tab.press_in("Utensil 1, a board", "backspace")
   expect tab.texts(css(".topple")) == ["Topples toward 3 o’clock, then curls to its right."]
   expect line(tab, ".chalk").size == 90 and tab.is_visible(invitation)
@@ -36,6 +37,16 @@ test "a board that leaves no room to land is named, until it's put back" {
 test "a box that leaves no room to land is named" {
   tab = open_night(:friday, Plan { coins: [12] })
   expect tab.texts(css(".topple")) == ["A box leaves the lid no room to land."]
+}
+
+test "a lid that's wedged where it lands leaves no line to drag a utensil onto" {
+  // On Wednesday the oven is just west of the bowl.
+  (night, plan) = each(
+    (Night.monday, Plan { coins: [3], pieces: [Piece { ..board_by_bowl, x: 200 }] }),
+    (Night.wednesday, Plan { coins: [9] }),
+  )
+  tab = open_night(night, plan)
+  expect tab.texts(css(".tools p")) == [no_route] and tab.has_text(css(".topple"), "Topples")
 }
 
 test "an empty drawer doesn't ask for a utensil to be dragged" {
@@ -65,8 +76,12 @@ fn expect_true_preview(tab: BrowserTab, arrangement: Arrangement) {
   is_off = rest is some(at) and at.distance_to(kitchen.on(arrangement.night).bowl) > 40.0
   expect tab.has_text(css(".topple"), "then curls") == is_off
   expect tab.has_text(css(".topple"), "no room to land") == (rest is not none and not is_off)
-  expect line(tab, ".chalk").is_empty() != is_off
-  expect tab.is_visible(invitation) == (is_off and tab.count(css(".slot:enabled")) > 0)
+  chalk = line(tab, ".chalk")
+  expect chalk.is_empty() != is_off
+
+  // The dots are drawn 12 units apart.
+  has_dots = chalk.any(point => point.distance_to(chalk[0]) >= 12.0)
+  expect tab.is_visible(invitation) == (has_dots and tab.count(css(".slot:enabled")) > 0)
 }
 
 test "the warning comes and goes with the dotted line during a drag" {

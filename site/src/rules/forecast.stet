@@ -5,6 +5,7 @@ import ./geometry { Vector }
 import ./roll { Roll }
 
 const chalk_ticks = 90
+const dot_spacing = 12.0
 
 // The middle three say what kind of knock would wake her at the peak.
 pub type Outlook = too_soon | faint | gentle | firm | too_late
@@ -38,8 +39,15 @@ pub fn outlook(peak: Peak, coins: CoinCount) -> Outlook {
 
 // The start of the route, as far as a second and a half past the last utensil that it touches.
 pub fn chalk_line(roll: Roll) -> List<Vector> {
+  if roll.fell_back { return [] }
   last_touch = roll.clatters.last_where(clatter => clatter.struck is :utensil(_))?.tick else 0
   roll.poses[..min(roll.poses.size, last_touch + chalk_ticks)].map(pose => pose.at)
+}
+
+// A lid that's wedged where it lands only leaves one dot.
+pub fn has_chalk_line(roll: Roll) -> Bool {
+  line = chalk_line(roll)
+  line.any(point => point.distance_to(line[0]) >= dot_spacing)
 }
 
 expect [0, 2, 3, 4, 5].map(coins => outlook(245, coins))

@@ -249,6 +249,17 @@ fn Rolling.record_clatter(edit self, struck: Struck) {
   @roll.clatters.push(Clatter { tick: @roll.poses.size, struck, at: @lid.at })
 }
 
+// What left the lid no room to land, if it fell back.
+pub fn Roll.obstacle(self) -> Struck? {
+  if @fell_back { @clatters[0].struck } else { none }
+}
+
+pub table name_of(struck: Struck) -> Str {
+  :utensil(utensil) => utensil.label
+  :fixture(:box)    => "box"
+  :fixture(thing)   => thing.label
+}
+
 pub fn seconds_of(ticks: Int) -> F64 { F64(ticks) / F64(ticks_per_second) }
 
 pub fn Roll.seconds(self) -> F64 { seconds_of(max(0, @poses.size - 1)) }
