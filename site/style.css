@@ -81,7 +81,7 @@ h1 em { color: var(--crust); }
 .desk p { margin: 0; }
 .desk h2 { display: flex; justify-content: space-between; align-items: baseline; margin: 0; font: 1.2rem var(--serif); }
 .desk h2 small { color: var(--dim); font: 0.8rem var(--font-sans); }
-.advice { font-size: 0.8rem; text-align: center; }
+.advice, .knocks { font-size: 0.8rem; text-align: center; }
 .rise-chart { display: block; width: 100%; }
 
 .desk > .report { gap: 0.75rem; padding: 1.1rem; outline: none; font-size: 0.95rem; }
@@ -127,7 +127,7 @@ dialog h2 { font: 1.6rem var(--serif); }
 @keyframes flicker { to { opacity: 0.45; } }
 
 @media (max-height: 46rem) and (min-width: 56rem) {
-  .desk { --dial-size: 0.85rem; gap: 0.45rem; }
+  .desk { --dial-size: 0.77rem; gap: 0.45rem; }
   .desk > section { gap: 0.2rem; padding-block: 0.5rem; }
 }
 

@@ -2,7 +2,10 @@ import json
 import test_tabs { BrowserTab, css, open_blank_tab, wait }
 import ./commentary/script { Cue }
 import ./coverage/voices { Voice }
+import ./rules/arrangement { Plan }
+import ./rules/dough { Loaf }
 import ./rules/geometry { Vector }
+import ./rules/nights { Night }
 import ./rules/season { Season }
 
 // Opens the page in a browser that has saved this season.
@@ -11,6 +14,16 @@ pub fn open_season(season: Season) -> BrowserTab {
   tab.store(:local, "season", json.encode(season))
   tab.visit("/")
   tab
+}
+
+// Every night before this one is won.
+pub fn open_night(night: Night, plan: Plan) -> BrowserTab {
+  var season = Season {
+    best: Map.of(Night.all[..Int(night)], it => (it, Loaf { minutes_late: 0 })),
+  }
+
+  season.plans[night] = plan
+  open_season(season)
 }
 
 pub fn stack(tab: BrowserTab, hours: [Int]) {

@@ -1,11 +1,10 @@
 import test_tabs { BrowserTab, becomes_true, css, open_tab, wait }
 import ../commentary/script
 import ../helpers {
-  FakeVoice, Utterance, expect_clear_speech, night_tab, open_season, read_captions,
+  FakeVoice, Utterance, expect_clear_speech, night_tab, open_night, read_captions,
 }
 import ../rules/arrangement { Arrangement, Plan }
 import ../rules/pieces { Piece }
-import ../rules/season { Season }
 import ./programme { Programme }
 
 with test_tabs, Voice = FakeVoice {}
@@ -14,9 +13,7 @@ with test_tabs, Voice = FakeVoice {}
 const winner = Plan { coins: [2, 2, 2, 3] }
 
 fn on_air(plan: Plan = winner) -> BrowserTab {
-  var season = Season {}
-  season.plans[:monday] = plan
-  tab = open_season(season)
+  tab = open_night(:monday, plan)
   tab.set_frame_rate(4)
   for step in ["Spoken commentary", "Play"] { tab.click(step) }
   tab

@@ -1,7 +1,10 @@
 import json
 import test_tabs { BrowserTab, css, open_tab }
-import ../helpers { line, stack }
+import ../helpers { bake, line, open_night, stack }
+import ../rules/arrangement { Plan }
 import ../rules/dough { Loaf }
+import ../rules/nights { Night }
+import ../rules/pieces { Piece }
 import ../rules/season { Season }
 
 with test_tabs
@@ -42,6 +45,29 @@ test "the forecast asks for the faintest tap on Tuesday, but not on Monday, when
   tab.store(:local, "season", json.encode(season))
   tab.reload()
   expect advice_up_to(tab, 6) == [too_soon, too_soon, faint, gentle, firm, too_late]
+}
+
+test "the forecast gives the softest and hardest knocks that win, unless none does" {
+  (night, count, figures): (Night, Size, Text?) = each(
+    (:monday, 2, none),
+    (:monday, 3, "16% to 57%"),
+    (:monday, 4, "66% to 100%"),
+    (:monday, 5, none),
+    (:tuesday, 3, "10% to 20%"),
+    (:tuesday, 4, "28% to 70%"),
+    (:tuesday, 5, "78% to 100%"),
+  )
+  tab = open_night(night, Plan { coins: List.filled(count, Hour(3)) })
+  expect tab.texts(css(".knocks")).first() == figures.map(it => "Any knock from {it} wins.")
+}
+
+test "a gentle knock that's outside the figures loses, and the forecast doesn't give it away" {
+  pin = Piece { utensil: :pin, x: 405, y: 340, angle: 30 }
+  tab = open_night(:monday, Plan { coins: [3, 3, 4], pieces: [pin] })
+  expect tab.screen().words().list().filter(word => word.has('%')) == ["16%", "57%"]
+  bake(tab)
+  expect tab.is_visible("She woke early")
+  expect tab.texts(css(".scorecard dd")) == ["3:40", "60%", "3:56", "4:05", "100 mm"]
 }
 
 test "the dial shows the stacks, and which way they topple the lid" {

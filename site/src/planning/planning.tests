@@ -1,12 +1,10 @@
 import test_tabs { BrowserTab, css }
-import ../helpers { line, open_season, point_to, stack }
+import ../helpers { line, open_night, point_to, stack }
 import ../rules/arrangement { Arrangement, Plan }
-import ../rules/dough { Loaf }
 import ../rules/kitchen
 import ../rules/nights { Night }
 import ../rules/pieces { Piece }
 import ../rules/roll
-import ../rules/season { Season }
 import ../rules/solutions { solution }
 
 with test_tabs
@@ -14,16 +12,6 @@ with test_tabs
 const invitation = "Drag a utensil onto the dotted line, and turn it by its gold knob."
 const no_route = "There’s no route until the lid can roll away from the bowl."
 const board_by_bowl = Piece { utensil: :board, x: 185, y: 250, angle: 90 }
-
-// Every night before this one is won.
-fn open_night(night: Night, plan: Plan) -> BrowserTab {
-  var season = Season {
-    best: Map.of(Night.all[..Int(night)], it => (it, Loaf { minutes_late: 0 })),
-  }
-
-  season.plans[night] = plan
-  open_season(season)
-}
 
 test "a board that leaves no room to land is named, until it's put back" {
   tab = open_night(:monday, Plan { coins: [3], pieces: [board_by_bowl] })

@@ -2,7 +2,7 @@
 import ../pictures/rise_chart { RiseChart }
 import ../rules/coins { CoinCount, lift_time }
 import ../rules/dough { Peak, clock_text, faintest_knock, wake_time }
-import ../rules/forecast { Outlook, outlook }
+import ../rules/forecast { Outlook, outlook, winning_knocks }
 
 table advice(prospect: Outlook) -> Str {
   :too_soon => "Too soon. Each coin holds it 20 minutes longer."
@@ -18,5 +18,10 @@ pub view Timing(peak: Peak, coins: CoinCount) {
     <div><dt>"Dough peaks"</dt><dd class="peak">{clock_text(peak)}</dd></div>
   </dl>
   <RiseChart peak={peak} from={wake_time(coins, 100)} to={wake_time(coins, faintest_knock)}/>
-  <p class="advice" role="status">{advice(outlook(peak, coins))}</p>
+  <div role="status">
+    <p class="advice">{advice(outlook(peak, coins))}</p>
+    if winning_knocks(peak, coins) is some((softest, hardest)) {
+      <p class="knocks lit">"Any knock from {softest}% to {hardest}% wins."</p>
+    }
+  </div>
 }

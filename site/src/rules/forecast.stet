@@ -37,6 +37,23 @@ pub fn outlook(peak: Peak, coins: CoinCount) -> Outlook {
   if minutes_to_spare > 30 { :faint } else if minutes_to_spare > 10 { :gentle } else { :firm }
 }
 
+// The softest and the hardest knocks that win with this many coins.
+pub fn winning_knocks(peak: Peak, coins: CoinCount) -> (Knock, Knock)? {
+  // A knock wins exactly when it's within the figures.
+  claim every knock: Knock {
+    (bake(peak, coins, knock).verdict() == :peak)
+      == (result is some((softest, hardest)) and softest <= knock <= hardest)
+  }
+
+  claim (result is none) == (outlook(peak, coins) is :too_soon | :too_late)
+
+  if outlook(peak, coins) is :too_soon | :too_late { return none }
+  var softest: Knock = faintest_knock, hardest: Knock = 100
+  while bake(peak, coins, softest).verdict() == :late { softest += 1 }
+  while bake(peak, coins, hardest).verdict() == :early { hardest -= 1 }
+  (softest, hardest)
+}
+
 // The start of the route, as far as a second and a half past the last utensil that it touches.
 pub fn chalk_line(roll: Roll) -> List<Vector> {
   if roll.fell_back { return [] }
