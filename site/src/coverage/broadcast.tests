@@ -1,12 +1,13 @@
 import json
 import test_tabs { BrowserTab, becomes_true, css, open_tab, wait }
-import ../helpers { line, night_tab, open_season, position, stack }
+import ../helpers { FakeVoice, line, night_tab, open_season, position, stack }
 import ../rules/arrangement { Plan }
 import ../rules/dough { Loaf }
 import ../rules/geometry { block }
 import ../rules/nights { Night }
 import ../rules/season { Season }
 import ../rules/solutions { solution }
+import ./voices { Voice }
 
 with test_tabs
 
@@ -213,7 +214,8 @@ test "a balanced lid has no roll to jump to" {
   expect tab.texts(css(".segments button")) == ["The rise", "The rim"]
 }
 
-test "the choice of sound is kept, and a spoken broadcast runs to its end" {
+test "the choice of sound is kept, and a spoken broadcast runs to its end"
+    with Voice = FakeVoice { per_word: 0s } {
   set_time_limit(2m)
   tab = open_tab("/")
   expect tab.attribute("Spoken commentary", "aria-pressed") == "false"
@@ -228,4 +230,15 @@ test "the choice of sound is kept, and a spoken broadcast runs to its end" {
   expect tab.attribute("The rise", "aria-pressed") == "true"
   wait(30s)
   expect tab.is_visible("She woke early")
+}
+
+test "a broadcast ends with whatever voice this browser has" {
+  set_time_limit(2m)
+  tab = on_air()
+  tab.set_frame_rate(4)
+  for step in ["Spoken commentary", "Replay"] { tab.click(step) }
+
+  // Desmond's last line comes half a second in, and gets 15 at most.
+  wait(16.5s)
+  expect tab.is_visible("136 mm")
 }
