@@ -1,5 +1,6 @@
 // The lid from above, with a button at each mark for stacking coins.
 import ../rules/coins { Hour, hours, max_coins, stack_at }
+import ../rules/forecast
 import ../rules/geometry { Vector }
 import ../rules/roll { name_of }
 import ./hand
@@ -31,6 +32,9 @@ pub view Dial() {
       _ if hand.preview_roll.obstacle() is some(struck) => {
         article = if struck == :fixture(:box) { "A" } else { "The" }
         <strong>"{article} {name_of(struck)} leaves the lid no room to land."</strong>
+      }
+      some(_) if not forecast.has_chalk_line(hand.preview_roll) => {
+        <strong>"The lid is wedged where it lands, and can’t roll."</strong>
       }
       some(hour) => "Topples toward {hour} o’clock, then curls to its right."
       none => "A balanced lid won’t topple. Weigh down one side."

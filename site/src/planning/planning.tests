@@ -27,14 +27,15 @@ test "a box that leaves no room to land is named" {
   expect tab.texts(css(".topple")) == ["A box leaves the lid no room to land."]
 }
 
-test "a lid that's wedged where it lands leaves no line to drag a utensil onto" {
+test "a lid that's wedged where it lands is said to be, and leaves no line to drag a utensil onto" {
   // On Wednesday the oven is just west of the bowl.
   (night, plan) = each(
     (Night.monday, Plan { coins: [3], pieces: [Piece { ..board_by_bowl, x: 200 }] }),
     (Night.wednesday, Plan { coins: [9] }),
   )
   tab = open_night(night, plan)
-  expect tab.texts(css(".tools p")) == [no_route] and tab.has_text(css(".topple"), "Topples")
+  expect tab.texts(css(".tools p")) == [no_route]
+  expect tab.texts(css(".topple")) == ["The lid is wedged where it lands, and can’t roll."]
 }
 
 test "an empty drawer doesn't ask for a utensil to be dragged" {
@@ -62,13 +63,14 @@ test "whichever way the lid leans, the dial, the floor and the drawer agree with
 fn expect_true_preview(tab: BrowserTab, arrangement: Arrangement) {
   rest = roll.run(arrangement).rest
   is_off = rest is some(at) and at.distance_to(kitchen.on(arrangement.night).bowl) > 40.0
-  expect tab.has_text(css(".topple"), "then curls") == is_off
   expect tab.has_text(css(".topple"), "no room to land") == (rest is not none and not is_off)
   chalk = line(tab, ".chalk")
   expect chalk.is_empty() != is_off
 
   // The dots are drawn 12 units apart.
   has_dots = chalk.any(point => point.distance_to(chalk[0]) >= 12.0)
+  expect tab.has_text(css(".topple"), "then curls") == has_dots
+  expect tab.has_text(css(".topple"), "wedged") == (is_off and not has_dots)
   expect tab.is_visible(invitation) == (has_dots and tab.count(css(".slot:enabled")) > 0)
 }
 
