@@ -149,10 +149,11 @@ dialog h2 { font: 1.6rem var(--serif); }
   .desk > .controls { position: sticky; bottom: 0; padding-block: 0.5rem; background: var(--night); }
 }
 
-/* The floor stays in sight while the coins below it are being stacked. */
+/* The floor stays in sight as the page scrolls, so the dial can come before the drawer. */
 @media (max-width: 56rem) and (max-aspect-ratio: 2 / 3) {
   .screen { position: sticky; top: 0; z-index: 2; }
-  html { scroll-padding-top: 64vw; }
+  .screen, .coins { order: -2; }
+  .desk > section * { scroll-margin-block: 64vw 4rem; }
 }
 
 @media (prefers-reduced-motion: reduce) {

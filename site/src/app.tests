@@ -1,6 +1,7 @@
 import json
 import test_tabs { BrowserTab, css, open_tab }
-import ./helpers { bake, night_tab, stack, tonight }
+import ./helpers { bake, is_uncovered, night_tab, open_night, stack, tonight }
+import ./rules/arrangement { Plan }
 import ./rules/dough { Loaf }
 import ./rules/nights { Night }
 import ./rules/season { Season }
@@ -211,10 +212,33 @@ test "each stage opens with its whole picture in sight, on any shape of screen" 
   }
 }
 
+test "a phone opens on the kitchen, the whole dial, its warning and Play" {
+  set_time_limit(2m)
+  (night, plan, warning): (Night, Plan, Text) = each(
+    (:monday, Plan { coins: [3, 6, 12] }, "curls"),
+    (:wednesday, Plan { coins: [9] }, "wedged"),
+    (:friday, Plan { coins: [12] }, "no room"),
+  )
+  tab = open_night(night, plan)
+  tab.resize(390, 800)
+  tab.reload()
+  expect tab.has_text(css(".topple"), warning)
+  expect is_uncovered(tab, css(".dial")) and is_uncovered(tab, css(".topple"))
+  play = tab.bounding_box("Play")
+  expect tab.bounding_box(css("h1")).y >= 0.0 and play.y + play.height <= 800.0
+}
+
+test "on a phone, the drawer stays in sight when a utensil is laid out from it" {
+  tab = open_tab("/")
+  tab.resize(390, 800)
+  tab.click("Lay out a spoon")
+  expect is_uncovered(tab, css(".slots")) and tab.bounding_box(css(".screen")).y >= 0.0
+}
+
 test "on a phone, Play brings the commentary back into sight" {
   tab = open_tab("/")
   tab.resize(360, 740)
-  stack(tab, [6])
+  tab.click("Lay out a spoon")
   expect tab.bounding_box(css("h1")).y < 0.0
   tab.click("Play")
   expect tab.bounding_box(css("h1")).y >= 0.0

@@ -55,6 +55,12 @@ pub fn bake(tab: BrowserTab) {
   tab.click("Skip to the loaf")
 }
 
+// Whether all of it shows between the picture and the controls, which both stay put on a phone.
+pub fn is_uncovered(tab: BrowserTab, target: Str) -> Bool {
+  (box, picture) = (tab.bounding_box(target), tab.bounding_box(css(".screen")))
+  picture.y + picture.height <= box.y and box.y + box.height <= tab.bounding_box(css(".controls")).y
+}
+
 pub fn night_tab(day: Str) -> Text { css("[role=tab]", text: day) }
 pub fn tonight(tab: BrowserTab) -> Text { tab.texts(css("[role=tab][aria-selected=true]"))[0] }
 

@@ -22,7 +22,7 @@ pub view Planning(track: [Vector], on.play) {
   </div>
   <Booth exchange={phrases.preview(@night)}/>
   <div class="desk">
-    <section>
+    <section class="coins">
       <h2>
         "Stack coins on the lid" <small class="coin-count">"{@coin_count} of {max_coins}"</small>
       </h2>
