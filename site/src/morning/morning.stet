@@ -6,6 +6,7 @@ import ../commentary/script { timing }
 import ../coverage/programme { Programme }
 import ../pictures/rise_chart { RiseChart }
 import ../rules/dough { Verdict, clock_text }
+import ../rules/ending { ending_of }
 import ./breakfast { Breakfast }
 
 table headline(verdict: Verdict) -> Str {
@@ -75,6 +76,11 @@ view Scorecard(programme: Programme) {
     <dd>
       if programme.roll.knock is some(knock) { "{knock}%" } else { "none" }
     </dd>
+    match ending_of(programme.arrangement.night, programme.roll) {
+      :knock(_) => {}
+      :miss(centimeters) => { <dt>"Missed the pan by"</dt><dd>"{centimeters} cm"</dd> }
+      :on_bowl => { <dt>"The lid"</dt><dd>"never left the bowl"</dd> }
+    }
     <dt>"Baker woke"</dt><dd class="lit">{clock_text(programme.wake_time())}</dd>
     <dt>"Dough peaked"</dt><dd class="peak">{clock_text(programme.arrangement.night.peak)}</dd>
     <dt>"Height of the loaf"</dt><dd>"{programme.loaf().height()} mm"</dd>

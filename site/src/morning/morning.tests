@@ -43,9 +43,19 @@ test "a miss leaves her to the van, and leaves a track to steer by" {
   stack(tab, [12, 12, 12])
   bake(tab)
   expect tab.is_visible("She woke late")
-  expect scores(tab) == ["4:00", "none", "8:00", "4:05", "40 mm"] and is_drawn_at(tab, 40)
+  expect scores(tab) == ["4:00", "none", "473 cm", "8:00", "4:05", "40 mm"] and is_drawn_at(tab, 40)
   tab.click("Try again")
   expect line(tab, ".track")[..30] == line(tab, ".chalk")[..30]
+
+  // The pan is at (780, 340), and its radius and the lid's add up to 46.
+  gaps = line(tab, ".track").map(at => (at.x - 780.0).hypot(at.y - 340.0) - 46.0)
+  expect gaps.min()?.ceil() == 473.0
+}
+
+test "the scorecard says how near a miss came, or that the lid never left the bowl" {
+  expect scores(morning_after([3])) == ["3:20", "none", "43 cm", "8:00", "4:05", "40 mm"]
+  expect scores(morning_after([9]))
+    == ["3:20", "none", "never left the bowl", "8:00", "4:05", "40 mm"]
 }
 
 test "watching it all, at any frame rate, ends just as skipping does" {

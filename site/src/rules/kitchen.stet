@@ -6,7 +6,7 @@ pub const width = 1000
 pub const height = 620
 pub const wall = 24
 pub const bowl_radius = 40.0
-const pan_radius = 32.0
+pub const pan_radius = 32.0
 
 pub table Thing | label: Str {
   wall          | "wall"
