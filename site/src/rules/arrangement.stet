@@ -27,6 +27,18 @@ pub type Arrangement {
 pub data Plan { coins: List<Hour> = [], pieces: List<Piece> = [] }
 pub Plan is Json
 
+// The order of laying doesn't count.
+pub fn Plan.is_same_as(self, other: Plan) -> Bool {
+  claim result == (is_permutation(@coins, other.coins) and is_permutation(@pieces, other.pieces))
+
+  has_same_items(@coins, other.coins) and has_same_items(@pieces, other.pieces)
+}
+
+pub fn has_same_items<T: Equal>(these: [T], those: [T]) -> Bool {
+  these.all(item => these.count(it => it == item) == those.count(it => it == item))
+    and those.all(item => these.has(item))
+}
+
 // Follows as much of the plan as the rules allow.
 pub fn Arrangement.new(night: Night, plan: Plan = Plan {}) -> Arrangement {
   claim result.night == night

@@ -1,5 +1,5 @@
 // One way to win each night. The page's hints come from here.
-import ./arrangement { Arrangement, Plan }
+import ./arrangement { Arrangement, Plan, has_same_items }
 import ./coins { Hour, max_coins }
 import ./forecast { asks_for, outlook }
 import ./nights { Night, Utensil }
@@ -39,6 +39,13 @@ fn plan(night: Night) -> Plan {
 }
 
 pub fn solution(night: Night) -> Arrangement { Arrangement(night, plan: plan(night)) }
+
+// Whether it's Hint's whole solution, whatever else is on the floor.
+pub fn is_desmonds(arrangement: Arrangement) -> Bool {
+  hint = plan(arrangement.night)
+  has_same_items(arrangement.coins, hint.coins)
+    and hint.pieces.all(it => arrangement.pieces.has(it))
+}
 
 fn is_won_with_a_rosette(night: Night) -> Bool {
   arrangement = solution(night)

@@ -28,3 +28,16 @@ test "each way of winning fits, lies on the player's grid, and bears out the for
   expect pieces.all(it => it.moved_to(it.center()).aimed_at(it.tip()) == it)
   expect bears_out_forecast(way)
 }
+
+fn is_his(night: Night, coins: List<Hour>, pieces: List<Piece>) -> Bool {
+  is_desmonds(Arrangement(night, plan: Plan { coins, pieces }))
+}
+
+test "a solution is Desmond's in any order, but not with any coin or utensil changed" {
+  night = each(Night.all)
+  Plan { coins, pieces } = solution(night).plan()
+  expect is_his(night, coins.reversed(), pieces.reversed())
+  expect not is_his(night, coins[1..], pieces) and not is_his(night, coins + coins[..1], pieces)
+  expect not is_his(night, coins, pieces[1..])
+  expect not is_his(night, coins, pieces[1..] + [pieces[0].turned_by(5)])
+}

@@ -1,0 +1,91 @@
+// A night's scorebook.
+import json { Json }
+import ./arrangement { Arrangement }
+import ./dough { Loaf }
+import ./entry { Entry }
+
+pub const max_entries = 12
+
+// The entries are newest first, and `tries` counts those that were pushed out too. `chosen` is the
+// number of the try whose track is in the flour.
+//
+// The two bests can't be worked out again from what's left. An early knock can tie with two misses
+// that don't tie with each other, so which is best may depend on a try that has gone.
+pub type Book {
+  pub readonly entries: List<Entry> = [],
+  pub readonly tries: Int = 0,
+  pub readonly best: Entry? = none,
+  pub readonly own_best: Entry? = none,
+  pub readonly chosen: Int? = none,
+}
+  claim @entries.size <= 12
+  // The best try and the player's own best never leave the book.
+  claim if @best is some(best) { @entries.has(best) }
+  claim if @own_best is some(best) { @entries.has(best) and best.is_own() }
+  // Nothing in the book beats them.
+  claim every entry in @entries { @best is some(best) and not entry.beats(best) }
+  claim every entry in @entries {
+    if entry.is_own() { @own_best is some(best) and not entry.beats(best) }
+  }
+  // The next number is higher than any that's there.
+  claim every entry in @entries {
+    if entry.number() is some(number) { number <= @tries }
+  }
+
+pub Book is Json
+
+// A book begins with the loaf that was saved before it, if there was one.
+pub fn Book.new(saved: Loaf? = none) -> Book {
+  entry = Entry { loaf: saved else return Book {} }
+  Book { entries: [entry], best: entry, own_best: entry }
+}
+
+// The number of the try that had this arrangement, if it's still in the book.
+pub fn Book.find(self, arrangement: Arrangement) -> Int? {
+  plan = arrangement.plan()
+  @entries
+    .first_where(entry => entry.attempt is some(attempt) and attempt.plan.is_same_as(plan))
+    ?.number()
+}
+
+// What an arrangement would be entered as, unless it's in the book already.
+pub fn Book.new_entry(self, arrangement: Arrangement) -> Entry? {
+  if @find(arrangement) is none { Entry(@tries + 1, arrangement) } else { none }
+}
+
+pub fn Book.enter(edit self, arrangement: Arrangement) {
+  // An arrangement that's in the book adds nothing, and any other gets the next number.
+  claim match old @find(arrangement) {
+    some(number) => identical(self, Book { ..old self, chosen: number })
+    none => @tries == old @tries + 1
+      and @entries.first() == Entry(@tries, arrangement)
+      and @chosen == @tries
+  }
+
+  match @new_entry(arrangement) {
+    some(entry) => @add(entry)
+    none => @chosen = @find(arrangement)
+  }
+}
+
+fn Book.add(edit self, entry: Entry) {
+  require entry.number() == @tries + 1
+
+  @tries += 1
+  @chosen = @tries
+  @best = better(@best, entry)
+  if entry.is_own() { @own_best = better(@own_best, entry) }
+  @entries.insert(0, entry)
+  if @entries.size > max_entries {
+    oldest = @entries.find_last_where(it => it != @best and it != @own_best)
+    _ = @entries.remove(oldest else panic("only two entries are kept"))
+  }
+}
+
+fn better(best: Entry?, entry: Entry) -> Entry {
+  if best is some(kept) and not entry.beats(kept) { kept } else { entry }
+}
+
+pub fn Book.choose(edit self, number: Int) {
+  if @entries.any(entry => entry.number() == number) { @chosen = number }
+}

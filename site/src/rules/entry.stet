@@ -1,0 +1,39 @@
+// One line of a scorebook.
+import json { Json }
+import ./arrangement { Arrangement, Plan }
+import ./dough { Loaf }
+import ./ending { Ending, ending_of }
+import ./roll
+import ./solutions
+
+pub data Attempt { number: Int, plan: Plan, ending: Ending, is_desmonds: Bool }
+
+// A loaf that was saved before there were scorebooks has no `attempt`.
+pub data Entry { loaf: Loaf, attempt: Attempt? = none }
+pub Entry is Json
+
+pub fn Entry.new(number: Int, arrangement: Arrangement) -> Entry {
+  rolled = roll.run(arrangement)
+  attempt = Attempt {
+    number,
+    plan: arrangement.plan(),
+    ending: ending_of(arrangement.night, rolled),
+    is_desmonds: solutions.is_desmonds(arrangement),
+  }
+
+  Entry { loaf: roll.loaf_from(arrangement, rolled), attempt }
+}
+
+pub fn Entry.number(self) -> Int? { @attempt?.number }
+pub fn Entry.is_own(self) -> Bool { @attempt?.is_desmonds != true }
+
+pub fn Entry.distance(self) -> Int? {
+  if @attempt?.ending is some(:miss(centimeters)) { centimeters } else { none }
+}
+
+pub fn Entry.beats(self, other: Entry) -> Bool {
+  // All of a night's misses bake the same loaf, and no knock bakes that one.
+  if @loaf != other.loaf { return @loaf.minutes_off() < other.loaf.minutes_off() }
+  distance = @distance() else return false
+  distance < (other.distance() else return true)
+}
