@@ -3,16 +3,12 @@ import ./coverage/programme { Programme }
 import ./coverage/sound
 import ./planning/hand
 import ./planning/setup
-import ./rules/geometry { Vector }
 import ./rules/nights { Night }
 import ./saved
 
 pub type Stage = planning | on_air(Programme) | morning(Programme) | signing_off
 
 pub var stage = Stage.planning
-
-// Where the lid went on tonight's last run.
-pub var track: List<Vector> = []
 
 fn cut_to(next: Stage) {
   hand.cancel()
@@ -25,9 +21,7 @@ fn cut_to(next: Stage) {
 
 pub fn open(night: Night) {
   cut_to(:planning)
-  if night == setup.current.night { return }
   setup.open(night)
-  @track = []
 }
 
 pub fn play() { watch(Programme(setup.current)) }
@@ -40,10 +34,7 @@ pub fn watch(programme: Programme) {
 pub fn rearrange() { cut_to(:planning) }
 
 // A try counts once she's awake, or else when its loaf is cut. Counting it again changes nothing.
-pub fn count_try(programme: Programme) {
-  @track = programme.roll.poses.map(pose => pose.at)
-  saved.keep_loaf(programme.arrangement.night, programme.loaf())
-}
+pub fn count_try(programme: Programme) { saved.keep_try(programme.arrangement) }
 
 pub fn cut_loaf(programme: Programme) {
   count_try(programme)

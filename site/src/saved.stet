@@ -1,8 +1,6 @@
 // The season, kept in the browser and shared by its tabs.
 import storage
 import ./rules/arrangement { Arrangement }
-import ./rules/dough { Loaf }
-import ./rules/nights { Night }
 import ./rules/season { Season }
 
 live slot = storage.slot("season", Season {})
@@ -12,4 +10,4 @@ pub fn keep_plan(arrangement: Arrangement) {
   @slot.change(it => it.plans[arrangement.night] = arrangement.plan())
 }
 
-pub fn keep_loaf(night: Night, loaf: Loaf) { @slot.change(it => it.record(night, loaf)) }
+pub fn keep_try(arrangement: Arrangement) { @slot.change(it => it.record(arrangement)) }

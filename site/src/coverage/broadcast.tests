@@ -92,11 +92,13 @@ test "stopping during the replay keeps the win, and its track in the flour" {
   expect line(tab, ".track")[..30] == line(tab, ".chalk")[..30]
 }
 
-test "reloading during the replay keeps the win" {
+test "reloading during the replay keeps the win, and its track" {
   tab = on_air_with_hint()
   tab.click("Replay")
   tab.reload()
   expect has_won_monday(tab)
+  tab.click(night_tab("Mon"))
+  expect line(tab, ".track")[..30] == line(tab, ".chalk")[..30]
 }
 
 test "stopping while the lid rolls records nothing" {
@@ -121,8 +123,8 @@ test "a worse try that's stopped during the replay doesn't cost the rosette" {
 
 fn on_air_on_tuesday(plan: Plan, best: Loaf? = none) -> BrowserTab {
   var season = Season {}
-  season.record(:monday, Loaf { minutes_late: 0 })
-  if best is some(loaf) { season.record(:tuesday, loaf) }
+  season.best[:monday] = Loaf { minutes_late: 0 }
+  if best is some(loaf) { season.best[:tuesday] = loaf }
   season.plans[:tuesday] = plan
   tab = open_season(season)
   tab.set_frame_rate(4)

@@ -41,7 +41,7 @@ test "the forecast asks for the faintest tap on Tuesday, but not on Monday, when
   tab = open_tab("/")
   expect advice_up_to(tab, 5) == [too_soon, too_soon, gentle, firm, too_late]
   var season = Season {}
-  season.record(:monday, Loaf { minutes_late: 0 })
+  season.best[:monday] = Loaf { minutes_late: 0 }
   tab.store(:local, "season", json.encode(season))
   tab.reload()
   expect advice_up_to(tab, 6) == [too_soon, too_soon, faint, gentle, firm, too_late]

@@ -2,18 +2,25 @@
 import ../pictures/cast { Baker, Bowl, Pan }
 import ../pictures/room { Room }
 import ../pictures/svg { points }
+import ../rules/arrangement { Arrangement }
 import ../rules/forecast
 import ../rules/kitchen
 import ../pictures/utensils { UtensilPicture, placement }
 import ../rules/geometry { Vector }
 import ../rules/pieces { Piece, half_length }
+import ../rules/roll
 import ./hand
 import ./setup
 
-pub view Floor(track: [Vector]) {
+pub view Floor() {
   live night = setup.current.night
   live room = kitchen.on(@night)
   live chalk = forecast.chalk_line(hand.preview_roll)
+  live chosen = setup.book.chosen_plan()
+  live track: List<Vector> = match @chosen {
+    some(plan) => roll.run(Arrangement(@night, plan: plan)).poses.map(pose => pose.at)
+    none => []
+  }
 
   <svg
     id="floor"
@@ -23,7 +30,7 @@ pub view Floor(track: [Vector]) {
     on.pointerdown={hand.select(none)}
   >
     <Room night={@night}/>
-    <polyline class="track" points={points(track)}/>
+    <polyline class="track" points={points(@track)}/>
     <Pan at={@room.pan}/>
     <Baker at={@room.chair}/>
     <Bowl at={@room.bowl} coins={setup.current.coins}/>

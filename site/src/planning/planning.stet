@@ -3,7 +3,6 @@ import icons { Icon }
 import ../commentary/booth { Booth }
 import ../commentary/phrases
 import ../rules/coins { max_coins }
-import ../rules/geometry { Vector }
 import ./dial { Dial }
 import ./drawer { Drawer }
 import ./floor { Floor }
@@ -11,13 +10,13 @@ import ./hint { Hint }
 import ./setup
 import ./timing { Timing }
 
-pub view Planning(track: [Vector], on.play) {
+pub view Planning(on.play) {
   var shows_hint = false
   live night = setup.current.night
   live coin_count = setup.current.coins.size
 
   <div class="screen">
-    <Floor track={track}/>
+    <Floor/>
     <p class="fixture"><b>"Night {Int(@night) + 1} of 7"</b> {@night.title}</p>
   </div>
   <Booth exchange={phrases.preview(@night)}/>

@@ -8,6 +8,7 @@ import ../saved
 
 var night = saved.week.tonight()
 pub live current = saved.week.arrangement(@night)
+pub live book = saved.week.book(@night)
 
 // The history leads up to `last_made`, which is this tab's latest edit.
 var history = undo.History<Arrangement>.new()

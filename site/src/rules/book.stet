@@ -1,6 +1,6 @@
 // A night's scorebook.
 import json { Json }
-import ./arrangement { Arrangement }
+import ./arrangement { Arrangement, Plan }
 import ./dough { Loaf }
 import ./entry { Entry }
 
@@ -88,4 +88,8 @@ fn better(best: Entry?, entry: Entry) -> Entry {
 
 pub fn Book.choose(edit self, number: Int) {
   if @entries.any(entry => entry.number() == number) { @chosen = number }
+}
+
+pub fn Book.chosen_plan(self) -> Plan? {
+  @entries.first_where(entry => entry.number() == @chosen)?.attempt?.plan
 }

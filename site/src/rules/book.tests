@@ -1,9 +1,7 @@
-import ./arrangement { Plan }
 import ./coins { Hour, hours }
 import ./ending { Ending }
 import ./entry { Attempt }
 import ./nights { Night }
-import ./pieces { Piece }
 import ./solutions { solution }
 
 fn bare(coins: List<Hour>) -> Arrangement { Arrangement(:monday, plan: Plan { coins }) }

@@ -1,22 +1,51 @@
 // The player's week so far, which is what the browser saves.
 import json { Json }
 import ./arrangement { Arrangement, Plan }
+import ./book { Book }
 import ./dough { Loaf }
 import ./nights { Night }
+import ./roll
 
-pub data Season { best: Map<Night, Loaf> = Map(), plans: Map<Night, Plan> = Map() }
+// `best` is all that an older save has of its tries. It's kept up, so that a tab which still has
+// the older page can't lose a win.
+pub data Season {
+  best: Map<Night, Loaf> = Map(),
+  plans: Map<Night, Plan> = Map(),
+  books: Map<Night, Book> = Map(),
+} where books.all((night, book) => best.get(night) == book.best?.loaf)
+
 pub Season is Json
 
-pub fn Season.record(edit self, night: Night, loaf: Loaf) {
-  claim @best.get(night) is some(kept) and kept.minutes_off() <= loaf.minutes_off()
+pub fn Season.book(self, night: Night) -> Book {
+  // The book's best is always the loaf on the night's tab.
+  claim result.best?.loaf == @best.get(night)
+
+  @books.get(night) else Book(saved: @best.get(night))
+}
+
+pub fn Season.record(edit self, arrangement: Arrangement) {
+  spec played = arrangement.night
+  spec loaf = roll.loaf_from(arrangement, roll.run(arrangement))
+  spec is_new = old @book(played).find(arrangement) is none
+  claim if is_new {
+    @best.get(played) is some(kept) and kept.minutes_off() <= loaf.minutes_off()
+  }
 
   // A loaf replaces the night's best only if it's nearer to the peak, and nothing else changes.
-  claim @best.get(night) == match (old @best).get(night) {
+  claim @best.get(played) == match (old @best).get(played) {
+    some(before) if not is_new => before
     some(before) if before.minutes_late.abs() <= loaf.minutes_late.abs() => before
     else => loaf
   }
 
-  claim every other: Night { other == night or @best.get(other) == (old @best).get(other) }
+  claim every other: Night {
+    other == played or @best.get(other) == (old @best).get(other)
+  }
+
+  claim every other: Night {
+    other == played or @books.get(other) == (old @books).get(other)
+  }
+
   claim identical(@plans, old @plans)
 
   // Trying again never costs a rosette, or a millimeter of any loaf.
@@ -28,11 +57,15 @@ pub fn Season.record(edit self, night: Night, loaf: Loaf) {
 
   // Trying again never loses a win, and only a loaf at its peak gains one.
   claim every other: Night {
-    @is_won(other) == (old @is_won(other) or (other == night and loaf.verdict() == :peak))
+    @is_won(other)
+      == (old @is_won(other) or (is_new and other == played and loaf.verdict() == :peak))
   }
 
-  if @best.get(night) is some(best) and best.minutes_off() <= loaf.minutes_off() { return }
-  @best[night] = loaf
+  night = arrangement.night
+  var book = @book(night)
+  book.enter(arrangement)
+  @best[night] = book.best?.loaf else panic("a book with a try has a best")
+  @books[night] = book
 }
 
 pub fn Season.is_won(self, night: Night) -> Bool {

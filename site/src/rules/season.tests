@@ -1,16 +1,48 @@
-fn after(tries: [(Night, Int)]) -> Season {
-  var season = Season {}
-  for (night, minutes_late) in tries { season.record(night, Loaf { minutes_late }) }
-  season
+import ./coins { Hour }
+import ./ending { ending_of }
+
+fn with_loaves(loaves: [(Night, Int)]) -> Season {
+  Season { best: Map.of(loaves, it => (it.0, Loaf { minutes_late: it.1 })) }
+}
+
+fn Season.play(edit self, night: Night, coins: List<Hour>) {
+  @record(Arrangement(night, plan: Plan { coins }))
 }
 
 test "a night keeps the loaf that's nearest to the peak, and the first of two that tie" {
-  season = after([(:monday, -30), (:monday, 1), (:monday, -8), (:monday, -1), (:tuesday, 0)])
-  expect season.best.get(:monday) == Loaf { minutes_late: 1 }
+  var season = with_loaves([(:monday, -4)])
+
+  // These are 5, 4 and 2 minutes late.
+  season.play(:monday, [3, 3, 4])
+  season.play(:monday, [2, 2, 2, 3])
+  expect season.best.get(:monday) == Loaf { minutes_late: -4 }
+  season.play(:monday, [1, 4, 4])
+  season.play(:tuesday, [9])
+  expect season.best.get(:monday) == Loaf { minutes_late: 2 }
 }
 
 test "play carries on from the first night that isn't won, or else from Sunday" {
-  expect after([]).tonight() == :monday
-  expect after([(:monday, 8), (:tuesday, 9)]).tonight() == :tuesday
-  expect after(Night.all.map(night => (night, 0))).tonight() == :sunday
+  expect with_loaves([]).tonight() == :monday
+  expect with_loaves([(:monday, 8), (:tuesday, 9)]).tonight() == :tuesday
+  expect with_loaves(Night.all.map(night => (night, 0))).tonight() == :sunday
+}
+
+test "a saved entry, set up again and played, gives its figures and adds nothing" (
+  night: Night,
+  plans: List<Plan>,
+) {
+  var played = Season {}
+  for plan in plans { played.record(Arrangement(night, plan: plan)) }
+
+  var season = json.decode<Season>(json.encode(played))
+  for entry in played.book(night).entries {
+    attempt = entry.attempt else panic("there was no older loaf")
+    season.plans[night] = attempt.plan
+    again = season.arrangement(night)
+    rolled = roll.run(again)
+    expect again.plan() == attempt.plan and ending_of(night, rolled) == attempt.ending
+    expect roll.loaf_from(again, rolled) == entry.loaf
+    season.record(again)
+    expect season.book(night).entries == played.book(night).entries
+  }
 }
