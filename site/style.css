@@ -109,6 +109,8 @@ h1 em { color: var(--crust); }
 .controls button:enabled:hover { filter: brightness(1.15); }
 .controls button.primary { flex-grow: 3; border: 0; background: var(--crust); color: #2a1c05; font-size: 1rem; font-weight: 700; }
 
+.controls button.captioned { flex: none; flex-direction: column; gap: 0.1rem; padding: 0 0.4rem; font-size: 0.65rem; }
+.controls [aria-expanded="true"] { color: var(--crust); }
 .controls.wrapping { flex-wrap: wrap; }
 
 dialog { width: min(36rem, 100vw - 2rem); border: 1px solid var(--line); border-radius: 0.9rem; background: var(--panel); color: var(--flour); }
@@ -145,7 +147,7 @@ dialog h2 { font: 1.6rem var(--serif); }
   .screen { align-self: center; width: min(100%, max(20rem, (100svh - 11rem) * 1000 / 620)); }
 
   /* The drawer stays next to the floor, and Play stays in reach. */
-  .screen, .drawer { order: -1; }
+  .screen, .drawer, .scorebook { order: -1; }
   .desk > .controls { position: sticky; bottom: 0; padding-block: 0.5rem; background: var(--night); }
 }
 

@@ -19,7 +19,7 @@ view Page() {
     <main>
       <tabs.Panel id="week" class="set">
         match game.stage {
-          :planning => <Planning on.play={game.play()}/>
+          :planning => <Planning on.play={game.play(value)}/>
           :on_air(programme) => <Broadcast
             programme={programme}
             on.wake={game.count_try(programme)}

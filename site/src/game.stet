@@ -3,12 +3,16 @@ import ./coverage/programme { Programme }
 import ./coverage/sound
 import ./planning/hand
 import ./planning/setup
+import ./rules/arrangement { Arrangement }
 import ./rules/nights { Night }
 import ./saved
 
 pub type Stage = planning | on_air(Programme) | morning(Programme) | signing_off
 
 pub var stage = Stage.planning
+
+// Whether the try that's on air has counted yet.
+var has_counted = false
 
 fn cut_to(next: Stage) {
   hand.cancel()
@@ -24,17 +28,25 @@ pub fn open(night: Night) {
   setup.open(night)
 }
 
-pub fn play() { watch(Programme(setup.current)) }
+pub fn play(arrangement: Arrangement) { watch(Programme(arrangement)) }
 
 pub fn watch(programme: Programme) {
   sound.warm_up()
   cut_to(:on_air(programme))
+  @has_counted = false
+
+  // One that's in the book has no result to give away.
+  if setup.book.find(programme.arrangement) is not none { count_try(programme) }
 }
 
 pub fn rearrange() { cut_to(:planning) }
 
 // A try counts once she's awake, or else when its loaf is cut. Counting it again changes nothing.
-pub fn count_try(programme: Programme) { saved.keep_try(programme.arrangement) }
+pub fn count_try(programme: Programme) {
+  if @has_counted { return }
+  @has_counted = true
+  saved.keep_try(programme.arrangement)
+}
 
 pub fn cut_loaf(programme: Programme) {
   count_try(programme)

@@ -55,6 +55,23 @@ pub fn bake(tab: BrowserTab) {
   tab.click("Skip to the loaf")
 }
 
+// Leaves only these coins on the lid, and nothing on the floor.
+pub fn restack(tab: BrowserTab, hours: [Int]) {
+  tab.click("Clear everything")
+  stack(tab, hours)
+}
+
+pub fn leave_morning(tab: BrowserTab) {
+  tab.click(if tab.is_visible("Rearrange") { "Rearrange" } else { "Try again" })
+}
+
+// Plays these coins alone, cuts the loaf, and comes back to the kitchen.
+pub fn try_coins(tab: BrowserTab, hours: [Int]) {
+  restack(tab, hours)
+  bake(tab)
+  leave_morning(tab)
+}
+
 // Whether all of it shows between the picture and the controls, which both stay put on a phone.
 pub fn is_uncovered(tab: BrowserTab, target: Str) -> Bool {
   (box, picture) = (tab.bounding_box(target), tab.bounding_box(css(".screen")))

@@ -1,6 +1,7 @@
 // The season, kept in the browser and shared by its tabs.
 import storage
 import ./rules/arrangement { Arrangement }
+import ./rules/nights { Night }
 import ./rules/season { Season }
 
 live slot = storage.slot("season", Season {})
@@ -11,3 +12,5 @@ pub fn keep_plan(arrangement: Arrangement) {
 }
 
 pub fn keep_try(arrangement: Arrangement) { @slot.change(it => it.record(arrangement)) }
+
+pub fn choose_try(night: Night, number: Int) { @slot.change(it => it.choose(night, number)) }

@@ -104,6 +104,12 @@ pub fn timing(loaf: Loaf) -> Text {
   if loaf.minutes_late < 0 { "{minutes} before the peak" } else { "{minutes} after the peak" }
 }
 
+pub fn lateness(loaf: Loaf) -> Text {
+  minutes = loaf.minutes_off().with_noun("minute", "minutes")
+  if loaf.minutes_late == 0 { return "right on the peak" }
+  if loaf.minutes_late < 0 { "{minutes} early" } else { "{minutes} late" }
+}
+
 fn aftermath(programme: Programme) -> List<Cue> {
   landed = programme.start_of(:roll) + programme.roll.seconds()
   remark = if programme.roll.fell_back {

@@ -1,12 +1,12 @@
 import test_tabs { BrowserTab, css }
 import ../helpers { line, open_night, point_to, stack }
 import ../rules/arrangement { Arrangement, Plan }
+import ../rules/geometry { Vector }
 import ../rules/kitchen
 import ../rules/nights { Night }
 import ../rules/pieces { Piece }
 import ../rules/roll
 import ../rules/solutions { solution }
-import ../rules/geometry { Vector }
 
 with test_tabs
 
@@ -51,8 +51,7 @@ test "whichever way the lid leans, the dial, the floor and the drawer agree with
   set_time_limit(2m)
   night = each(Night.all)
   bowl = kitchen.on(night).bowl
-  pieces: List<Piece> =
-    each([board_by_bowl.moved_to(bowl - Vector(55, 0))], solution(night).pieces)
+  pieces: List<Piece> = each([board_by_bowl.moved_to(bowl - Vector(55, 0))], solution(night).pieces)
   tab = open_night(night, Plan { pieces })
   expect_true_preview(tab, Arrangement(night, plan: Plan { pieces }))
   for hour in coins.hours {

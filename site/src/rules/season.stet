@@ -68,6 +68,12 @@ pub fn Season.record(edit self, arrangement: Arrangement) {
   @books[night] = book
 }
 
+pub fn Season.choose(edit self, night: Night, number: Int) {
+  var book = @book(night)
+  book.choose(number)
+  @books[night] = book
+}
+
 pub fn Season.is_won(self, night: Night) -> Bool {
   claim result == (@best.get(night) is some(loaf) and -8 <= loaf.minutes_late <= 8)
 
