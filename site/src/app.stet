@@ -22,12 +22,14 @@ view Page() {
           :planning => <Planning on.play={game.play(value)}/>
           :on_air(programme) => <Broadcast
             programme={programme}
+            book={game.book_before_try}
             on.wake={game.count_try(programme)}
             on.finish={game.cut_loaf(programme)}
             on.stop={game.rearrange()}
           />
           :morning(programme) => <Morning
             programme={programme}
+            book={game.book_before_try}
             on.rearrange={game.rearrange()}
             on.watch={game.watch(programme)}
             on.advance={game.advance()}

@@ -4,6 +4,7 @@ import ./coverage/sound
 import ./planning/hand
 import ./planning/setup
 import ./rules/arrangement { Arrangement }
+import ./rules/book { Book }
 import ./rules/nights { Night }
 import ./saved
 
@@ -11,8 +12,9 @@ pub type Stage = planning | on_air(Programme) | morning(Programme) | signing_off
 
 pub var stage = Stage.planning
 
-// Whether the try that's on air has counted yet.
-var has_counted = false
+// The book that the try on air was entered in. Until it counts, another tab may still add to that.
+var counted_against: Book? = none
+pub live book_before_try: Book = @counted_against else setup.book
 
 fn cut_to(next: Stage) {
   hand.cancel()
@@ -33,7 +35,7 @@ pub fn play(arrangement: Arrangement) { watch(Programme(arrangement)) }
 pub fn watch(programme: Programme) {
   sound.warm_up()
   cut_to(:on_air(programme))
-  @has_counted = false
+  @counted_against = none
 
   // One that's in the book has no result to give away.
   if setup.book.find(programme.arrangement) is not none { count_try(programme) }
@@ -43,9 +45,7 @@ pub fn rearrange() { cut_to(:planning) }
 
 // A try counts once she's awake, or else when its loaf is cut. Counting it again changes nothing.
 pub fn count_try(programme: Programme) {
-  if @has_counted { return }
-  @has_counted = true
-  saved.keep_try(programme.arrangement)
+  if @counted_against is none { @counted_against = saved.keep_try(programme.arrangement) }
 }
 
 pub fn cut_loaf(programme: Programme) {

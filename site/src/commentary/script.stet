@@ -1,7 +1,9 @@
 // Fits the commentary to what happens in a broadcast.
 import ../coverage/programme { Programme }
+import ../rules/book { Book }
 import ../rules/coins
 import ../rules/dough { Loaf, clock_text }
+import ../rules/entry { Entry }
 import ../rules/roll { name_of, seconds_of }
 import ./phrases
 
@@ -22,10 +24,11 @@ fn pick(lines: [Text], programme: Programme, salt: Size = 0) -> Text {
   ]
 }
 
-// The whole commentary, in the order it's spoken.
-pub fn write(programme: Programme) -> List<Cue> {
-  if not programme.topples() { return build_up(programme) + stalemate(programme) }
-  build_up(programme) + play_by_play(programme) + aftermath(programme) + analysis(programme)
+// The whole commentary, in the order it's spoken. `book` is the night's scorebook before this try.
+pub fn write(programme: Programme, book: Book) -> List<Cue> {
+  opening = build_up(programme, book)
+  if not programme.topples() { return opening + stalemate(programme) }
+  opening + play_by_play(programme) + aftermath(programme, book) + analysis(programme)
 }
 
 // Which cue the voices go on to, once they've finished one. The roll won't wait for them, so a call
@@ -40,7 +43,7 @@ pub fn next_to_speak(cues: [Cue], finished: Size, seconds: F64) -> Size {
   next
 }
 
-fn build_up(programme: Programme) -> List<Cue> {
+fn build_up(programme: Programme, book: Book) -> List<Cue> {
   night = programme.arrangement.night
   stack = programme.arrangement.coins.size.with_noun("coin", "coins")
   rim = programme.start_of(:rim)
@@ -56,9 +59,40 @@ fn build_up(programme: Programme) -> List<Cue> {
       "{night.day} night, and a hush over the flagstones. {stack} on the lid, and the peak due at {clock_text(night.peak)}.",
     ),
     cue(4.5, :desmond, pick(phrases.memories, programme)),
+    cue(7.0, :marjorie, introduction(programme, book)),
     cue(rim, :marjorie, tremble),
     cue(rim + 2.5, :desmond, pick(phrases.rim_remarks, programme)),
   ]
+}
+
+fn introduction(programme: Programme, book: Book) -> Text {
+  billing = match book.find(programme.arrangement) {
+    some(number) => "This is another look at try {number}."
+    none => "This is try {book.tries + 1}."
+  }
+
+  best = book.best else return billing
+  "{billing} The best so far is {title(best)}, {summary(best)}."
+}
+
+fn title(entry: Entry) -> Text { "try {entry.number() else return "the earlier loaf"}" }
+
+fn summary(entry: Entry) -> Text {
+  match entry.attempt?.ending {
+    some(:miss(centimeters)) => "a miss by {centimeters} cm"
+    some(:on_bowl) => "which never left the bowl"
+    else => lateness(entry.loaf)
+  }
+}
+
+// What Desmond makes of a try, once the baker's awake.
+pub fn ruling(programme: Programme, book: Book) -> Text {
+  best = book.best else return "First in the book, so that’s the one to beat."
+  match book.new_entry(programme.arrangement) {
+    none => "Just as before, so {title(best)} is still the best."
+    some(entry) if entry.beats(best) => "That has beaten {title(best)}. It’s a new best."
+    else => "That hasn’t beaten {title(best)}."
+  }
 }
 
 fn stalemate(programme: Programme) -> List<Cue> {
@@ -110,7 +144,7 @@ pub fn lateness(loaf: Loaf) -> Text {
   if loaf.minutes_late < 0 { "{minutes} early" } else { "{minutes} late" }
 }
 
-fn aftermath(programme: Programme) -> List<Cue> {
+fn aftermath(programme: Programme, book: Book) -> List<Cue> {
   landed = programme.start_of(:roll) + programme.roll.seconds()
   remark = if programme.roll.fell_back {
     "No knock, then. It never left the bowl."
@@ -124,7 +158,11 @@ fn aftermath(programme: Programme) -> List<Cue> {
     "She’s up, at {clock_text(programme.wake_time())}. That’s {timing(programme.loaf())}."
   }
 
-  [cue(landed + 0.8, :desmond, remark), cue(programme.waking(), :marjorie, waking)]
+  [
+    cue(landed + 0.8, :desmond, remark),
+    cue(programme.waking(), :marjorie, waking),
+    cue(programme.waking() + 2.0, :desmond, ruling(programme, book)),
+  ]
 }
 
 fn analysis(programme: Programme) -> List<Cue> {

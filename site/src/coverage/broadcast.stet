@@ -3,6 +3,7 @@ import icons { Icon }
 import ../commentary/booth { LiveBooth }
 import ../commentary/script
 import ../pictures/rim { RimCamera }
+import ../rules/book { Book }
 import ../rules/dough { clock_text }
 import ./floor_camera { FloorCamera }
 import ./gauges { Gauges }
@@ -16,12 +17,12 @@ const longest_frame_ms = 250.0
 // A line takes longer to say than to read, so voices slow everything before the topple.
 const spoken_pace = 0.6
 
-pub view Broadcast(programme: Programme, on.wake, on.finish, on.stop) {
+pub view Broadcast(programme: Programme, book: Book, on.wake, on.finish, on.stop) {
   var seconds = 0.0
   var waited = 0.0
   var is_paused = false
   live shot = programme.shot(@seconds)
-  live cues = script.write(programme)
+  live cues = script.write(programme, book)
   live narration = voices.narrate(@cues, @seconds, is_paused: @is_paused)
   live is_on_rim = @shot.segment == :rim
 

@@ -1,6 +1,6 @@
 import json
 import test_tabs { BrowserTab, becomes_true, css, open_tab, wait }
-import ../helpers { FakeVoice, line, night_tab, open_season, position, stack }
+import ../helpers { FakeVoice, line, night_tab, open_season, position, restack, stack, try_coins }
 import ../rules/arrangement { Plan }
 import ../rules/dough { Loaf }
 import ../rules/geometry { block }
@@ -46,6 +46,8 @@ test "the coverage goes from the rise to the rim, the roll and the replay" {
   // The trail ends where the lid touches the pan, which is at (780, 340).
   end = line(tab, ".trail").last() else panic("there's no trail")
   expect 42.0 < (end.x - 780.0).hypot(end.y - 340.0) < 46.0
+  wait(2s)
+  expect tab.is_visible("First in the book, so that’s the one to beat.")
   wait(2s)
   expect tab.has_text(css(".scoreboard"), "Replay")
 }
@@ -178,6 +180,36 @@ test "however a win is watched and left, it's kept exactly if the broadcast got 
 
   expect (kept_on_tuesday(tab) is not none) == counts and tab.is_enabled(night_tab("Wed")) == counts
   expect line(tab, ".track").is_empty() != (counts and exit == "Stop and rearrange")
+}
+
+test "a try's own entry doesn't change what's said of it, until it's watched again" {
+  set_time_limit(2m)
+  tab = open_tab("/")
+  tab.set_frame_rate(4)
+  try_coins(tab, [3, 3, 3])
+  try_coins(tab, [3, 3])
+  restack(tab, [2, 2, 2])
+  for step in ["Play", "The roll"] { tab.click(step) }
+  expect becomes_true(20s, () => tab.is_visible("That hasn’t beaten try 2."))
+  expect tab.count(css(".baker.awake")) == 1
+  tab.click("The rise")
+  wait(8s)
+  expect tab.is_visible("This is try 3. The best so far is try 2, a miss by 43 cm.")
+  for step in ["Skip to the loaf", "Watch it again"] { tab.click(step) }
+  wait(8s)
+  expect tab.is_visible("This is another look at try 3. The best so far is try 2, a miss by 43 cm.")
+}
+
+test "the commentary allows for a try that another tab enters meanwhile" {
+  set_time_limit(2m)
+  tab = on_air()
+  tab.set_frame_rate(4)
+  try_coins(open_tab("/"), [1, 4, 4])
+  wait(8s)
+  expect tab.is_visible("This is try 2. The best so far is try 1, 2 minutes late.")
+  tab.click("The roll")
+  wait(8s)
+  expect tab.is_visible("That hasn’t beaten try 1.")
 }
 
 test "a lid that dies against a box lies down beside it" {

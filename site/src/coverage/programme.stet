@@ -16,6 +16,10 @@ pub table Segment | label: Str {
 
 // After the lid stops, the clock runs on for a few seconds until she wakes.
 const stirring_seconds = 2.5
+
+// The camera then stays on her, for Marjorie's result and Desmond's ruling.
+const awake_seconds = 4.5
+
 const replay_speed = 0.25
 const replay_lead_in = 1.3
 
@@ -43,7 +47,7 @@ pub fn Programme.length_of(self, segment: Segment) -> F64 {
   match segment {
     :rise => 11.0
     :rim => if @topples() { 5.0 } else { 9.0 }
-    :roll => if @topples() { @roll.seconds() + stirring_seconds + 2.5 } else { 0.0 }
+    :roll => if @topples() { @roll.seconds() + stirring_seconds + awake_seconds } else { 0.0 }
     :replay => if @topples() { 7.0 } else { 0.0 }
   }
 }

@@ -4,6 +4,7 @@ import ../helpers {
   FakeVoice, Utterance, expect_clear_speech, night_tab, open_night, read_captions,
 }
 import ../rules/arrangement { Arrangement, Plan }
+import ../rules/book { Book }
 import ../rules/pieces { Piece }
 import ./programme { Programme }
 
@@ -27,18 +28,32 @@ test "pausing, jumping, skipping, stopping and switching off each silence a line
   expect Voice.heard.map(it => it.is_whole) == [false]
 }
 
-test "at 0.4 seconds a word, the memory, the knock, the result and the replay are all heard" {
+test "at 0.4 seconds a word, the memory, the try, the knock, the result, the ruling and the replay are heard" {
   set_time_limit(2m)
   tab = on_air()
   wait(65s)
   lines: List<Text> = [
     "It spent one whole August forgotten in the fridge, and came back to the finest rye season I ever saw.",
+    "This is try 1.",
     "Oh, that’s a proper clang. She won’t lie there long.",
     "She’s up, at 4:09. That’s 4 minutes after the peak.",
+    "First in the book, so that’s the one to beat.",
     "Watch it again. Head still, rim through the line. I’d put that beside anything from the rye seasons.",
   ]
   expect Voice.heard.filter(it => it.is_whole and lines.has(it.words)).map(it => it.words) == lines
   expect tab.is_visible("136 mm")
+}
+
+const morning_ruling = "First in the book, so that’s the one to beat. One could call it a focaccia. But one would know, Marjorie. One would know."
+
+test "Desmond rules on a balanced lid in the morning, and stops when it's left" {
+  tab = on_air(plan: Plan {})
+  tab.click("Skip to the loaf")
+  wait(1s)
+  expect tab.is_visible(morning_ruling) and Voice.heard.last()?.words == morning_ruling
+  expect Voice.heard.map(it => it.is_whole) == [false, true]
+  tab.click("Try again")
+  expect Voice.heard.map(it => it.is_whole) == [false, false]
 }
 
 test "in each kind of broadcast, only a line that falls during the roll may go unspoken" {
@@ -59,11 +74,12 @@ test "in each kind of broadcast, only a line that falls during the roll may go u
   expect_clear_speech(Voice.heard, seen)
 
   show = Programme(Arrangement(:monday, plan: plan))
-  (cues, spoken) = (script.write(show), Voice.heard.map(it => it.words))
+  (cues, spoken) = (script.write(show, Book()), Voice.heard.map(it => it.words))
   rolling =
     cues.filter(it => show.start_of(:roll) < it.at <= show.start_of(:roll) + show.roll.seconds())
-  expect spoken
-    == cues.filter(it => spoken.has(it.words) or not rolling.has(it)).map(it => it.words)
+  var due = cues.filter(it => spoken.has(it.words) or not rolling.has(it)).map(it => it.words)
+  if not show.topples() { due.push(morning_ruling) }
+  expect spoken == due
   expect cues.filter(cue => not seen.any(it => it.lines.has(cue.words))) == []
 }
 
@@ -78,16 +94,16 @@ test "a voice that never finishes gets 15 seconds a line, and doesn't slow the r
   wait(1ms)
   expect Voice.heard.map(it => it.is_whole) == [false, true]
 
-  wait(40s)
+  wait(55s)
   expect becomes_true(10s, () => tab.is_visible("And it’s away, at 4:00."))
   away = Clock.now()
   expect becomes_true(10s, () => tab.is_visible("76%"))
   rolled = Programme(Arrangement(:monday, plan: winner)).roll.seconds()
   expect (F64((Clock.now() - away).ms()) / 1000.0).is_near(rolled, 0.3)
 
-  wait(61s)
+  wait(76s)
   expect tab.is_visible("136 mm")
-  expect Voice.heard.size == 8 and Voice.heard.all(it => 14750ms <= it.end - it.start <= 15s)
+  expect Voice.heard.size == 10 and Voice.heard.all(it => 14750ms <= it.end - it.start <= 15s)
 }
 
 test "a missing voice holds nothing up" {
@@ -95,7 +111,7 @@ test "a missing voice holds nothing up" {
   Voice.per_word = 0s
   tab = on_air()
   tab.click("The roll")
-  wait(15.5s)
+  wait(17.5s)
   expect tab.is_visible("136 mm")
 }
 

@@ -1,10 +1,12 @@
 // The stage of a night at which the loaf is cut.
 import icons { Icon }
 import ../commentary/booth { Booth }
-import ../commentary/phrases
-import ../commentary/script { timing }
+import ../commentary/phrases { Exchange }
+import ../commentary/script { Cue, timing }
 import ../coverage/programme { Programme }
+import ../coverage/voices
 import ../pictures/rise_chart { RiseChart }
+import ../rules/book { Book }
 import ../rules/dough { Verdict, clock_text }
 import ../rules/ending { ending_of }
 import ./breakfast { Breakfast }
@@ -33,12 +35,17 @@ fn advice(programme: Programme) -> Str {
   }
 }
 
-pub view Morning(programme: Programme, on.rearrange, on.watch, on.advance) {
+pub view Morning(programme: Programme, book: Book, on.rearrange, on.watch, on.advance) {
   live night = programme.arrangement.night
   live loaf = programme.loaf()
+  live review = phrases.review(@night, @loaf.verdict())
 
   <div class="screen"><Breakfast baked={@loaf}/></div>
-  <Booth exchange={phrases.review(@night, @loaf.verdict())}/>
+  if programme.topples() {
+    <Booth exchange={@review}/>
+  } else {
+    <LateRuling ruling={script.ruling(programme, book)} review={@review}/>
+  }
   <div class="desk">
     <section class="report" tabindex="-1" autofocus>
       <small>"{@night.day}’s loaf"</small>
@@ -67,6 +74,14 @@ pub view Morning(programme: Programme, on.rearrange, on.watch, on.advance) {
       }
     </div>
   </div>
+}
+
+// A balanced lid's broadcast ends with her still asleep, so Desmond has had to wait until now.
+view LateRuling(ruling: Str, review: Exchange) {
+  live words = "{ruling} {review.desmond}"
+  live _narration = voices.narrate([Cue { at: 0.0, speaker: :desmond, words: @words }], 0.0)
+
+  <Booth exchange={Exchange(review.marjorie, @words)}/>
 }
 
 view Scorecard(programme: Programme) {

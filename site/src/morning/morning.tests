@@ -180,6 +180,6 @@ test "a lid with no room to land is broadcast as a miss, and the advice says why
   for step in ["Play", "The roll"] { tab.click(step) }
   wait(4s)
   expect tab.is_visible("Eight o’clock, and it’s the removal van that wakes her.")
-  wait(10s)
+  wait(12s)
   expect words(tab)[2] == "The lid had no room to land. Topple it toward open floor."
 }
