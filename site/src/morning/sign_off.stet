@@ -84,20 +84,33 @@ pub view SignOff(week: Season, on.revisit) {
 
 view Standings(week: Season) {
   live rosettes = week.best.count((_, loaf) => loaf.has_rosette())
+  live own_rosettes = Night.all.count(night => week.own_best(night)?.has_rosette() == true)
+  live still_to_win = Night.all.filter(night => week.own_best(night)?.verdict() != :peak)
+  live own_wins = Night.all.size - @still_to_win.size
 
   <section class="report" tabindex="-1" autofocus>
     <small>"Close of play"</small>
     <h2 class="lit">"Forty years, not out"</h2>
     <p>"Seven nights won, with {@rosettes.with_noun("rosette", "rosettes")}."</p>
+    <p>
+      "Your own: {@own_wins.with_noun("win", "wins")} and {@own_rosettes.with_noun("rosette", "rosettes")}."
+    </p>
     <dl class="scorecard">
       for night in Night.all {
         best = week.best.get(night) else continue
-        <dt>{night.day}</dt>
+        <dt>
+          "{night.day} " <small>"· {week.book(night).tries.with_noun("try", "tries")}"</small>
+        </dt>
         <dd>
           if best.has_rosette() { <span class="lit">"★ "</span> } "{best.height()} mm"
         </dd>
       }
     </dl>
+    if @still_to_win.is_empty() {
+      <p class="quote">"“All seven, and all your own work. Congratulations.” — Desmond"</p>
+    } else {
+      <p>"Still to be won without Desmond: {@still_to_win.map(night => night.day).join(", ")}."</p>
+    }
   </section>
 }
 

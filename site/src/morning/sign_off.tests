@@ -1,7 +1,9 @@
 import json
 import test_tabs { css, open_tab, wait }
 import ../coverage/voices { Voice }
-import ../helpers { FakeVoice, bake, expect_clear_speech, open_season, read_captions, tonight }
+import ../helpers {
+  FakeVoice, bake, expect_clear_speech, open_season, read_captions, restack, tonight, try_coins,
+}
 import ../rules/dough { Loaf }
 
 with test_tabs
@@ -34,6 +36,40 @@ test "the standings give each night's own loaf, and count only the rosettes" {
     and tab.count(css(".screen .rosette")) == 3
   expect tab.texts(css(".scorecard dd"))
     == ["★ 140 mm", "★ 139 mm", "138 mm", "137 mm", "136 mm", "135 mm", "★ 139 mm"]
+  expect tab.texts(css(".report p"))[1..]
+    == ["Your own: 6 wins and 2 rosettes.", "Still to be won without Desmond: Sunday."]
+}
+
+test "the standings count each night's tries, and name the nights that only Desmond has won" {
+  set_time_limit(2m)
+  (first, tab) = (open_tab("/"), open_tab("/"))
+  try_coins(first, [2, 2, 3])
+  restack(tab, [1, 4, 4])
+  bake(tab)
+  for night in Night.all[1..] {
+    for step in ["On to {night.day}", "Hint", "Set it all up"] { tab.click(step) }
+    bake(tab)
+  }
+
+  tab.click("Sign off")
+  expect tab.texts(css(".scorecard dt"))
+    == ["Monday · 2 tries"] + Night.all[1..].map(night => "{night.day} · 1 try")
+  expect tab.texts(css(".report p")) == [
+    "Seven nights won, with 6 rosettes.",
+    "Your own: 1 win and 0 rosettes.",
+    "Still to be won without Desmond: Tuesday, Wednesday, Thursday, Friday, Saturday, Sunday.",
+  ]
+}
+
+test "Desmond congratulates a player who has won every night, even if he has bettered one" {
+  tab = open_season(Season { best: Map.of(Night.all, it => (it, Loaf { minutes_late: Int(it) })) })
+  for step in ["Hint", "Set it all up", "Play", "Skip to the loaf", "Sign off"] { tab.click(step) }
+  expect tab.texts(css(".scorecard dt"))[5..] == ["Saturday · 0 tries", "Sunday · 1 try"]
+  expect tab.texts(css(".report p")) == [
+    "Seven nights won, with 3 rosettes.",
+    "Your own: 7 wins and 2 rosettes.",
+    "“All seven, and all your own work. Congratulations.” — Desmond",
+  ]
 }
 
 test "the voices wait for each other in the sign-off too" with Voice = FakeVoice {} {

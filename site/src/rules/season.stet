@@ -80,6 +80,9 @@ pub fn Season.is_won(self, night: Night) -> Bool {
   @best.get(night)?.verdict() == :peak
 }
 
+// The best loaf that the player has made without Desmond.
+pub fn Season.own_best(self, night: Night) -> Loaf? { @book(night).own_best?.loaf }
+
 pub fn Season.is_open(self, night: Night) -> Bool {
   claim if night == :monday { result }
   claim every eve: Night {
