@@ -178,6 +178,7 @@ test "the laws open and close" {
   tab.click("How to play")
   expect tab.has_text(css("dialog"), "within 8 minutes")
   expect tab.has_text(css("dialog"), "the faintest tap takes 36 minutes")
+  expect tab.has_text(css("dialog"), "Study the Scorebook. It keeps 12 tries a night")
   tab.click("Quiet, please")
   expect tab.count(css("dialog")) == 0
 }

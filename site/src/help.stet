@@ -4,6 +4,7 @@ import widgets/shortcuts
 import ./keys
 import ./pictures/utensils { UtensilPicture }
 import ./planning/drawer { purpose }
+import ./rules/book { max_entries }
 import ./rules/coins { minutes_per_coin }
 import ./rules/dough { faintest_knock, minutes_to_stir, peak_margin }
 import ./rules/nights { Utensil }
@@ -23,6 +24,10 @@ pub view Help(on.close) {
       <li>
         <b>"Wake her within {peak_margin} minutes of the peak. "</b>
         "A crash has her up at once, but the faintest tap takes {minutes_to_stir(faintest_knock)} minutes. The gold bar on the chart shows that range."
+      </li>
+      <li>
+        <b>"Study the Scorebook. "</b>
+        "It keeps {max_entries} tries a night, with how near each miss came, and never drops the best or your own best. Choose one to put its track in the flour, set it up again, or watch it. A try with Hint’s whole solution still wins, but it’s marked as Desmond’s."
       </li>
     </ol>
     <ul>
