@@ -43,10 +43,43 @@ pub fn has_same_items<T: Equal>(these: [T], those: [T]) -> Bool {
 pub fn Arrangement.new(night: Night, plan: Plan = Plan {}) -> Arrangement {
   claim result.night == night
 
+  // An arrangement's own plan is followed in full.
+  claim if is_allowed(night, plan) { result.coins == plan.coins and result.pieces == plan.pieces }
+
   var arrangement = Arrangement { night }
-  for hour in plan.coins { arrangement.add_coin(hour) }
-  for piece in plan.pieces { arrangement.lay(piece) }
+  for i, hour in plan.coins {
+    invariant if is_allowed(night, plan) { arrangement.coins == plan.coins[..i] }
+
+    arrangement.add_coin(hour)
+  }
+
+  for i, piece in plan.pieces {
+    invariant if is_allowed(night, plan) { arrangement.pieces == plan.pieces[..i] }
+
+    // The pieces before this one can't have emptied the drawer of its kind.
+    prove plan.pieces[..i].count(it => it.utensil == piece.utensil)
+      < plan.pieces.count(it => it.utensil == piece.utensil)
+    arrangement.lay(piece)
+  }
+
   arrangement
+}
+
+spec fn is_allowed(night: Night, plan: Plan) -> Bool {
+  plan.coins.size <= max_coins
+    and (every utensil: Utensil {
+      plan.pieces.count(piece => piece.utensil == utensil) <= night.unpacked(utensil)
+    })
+    and (every piece in plan.pieces {
+      every fixture in kitchen.on(night).fixtures { not piece.overlaps(fixture.shape) }
+    })
+    and every i, piece in plan.pieces {
+      every j, other in plan.pieces { i == j or not piece.overlaps(other.shape()) }
+    }
+}
+
+pub proof fn is_laid_again(arrangement: Arrangement) {
+  claim identical(Arrangement(arrangement.night, plan: arrangement.plan()), arrangement)
 }
 
 pub fn Arrangement.plan(self) -> Plan { Plan { coins: @coins, pieces: @pieces } }

@@ -27,7 +27,14 @@ pub type Book {
   claim every entry in @entries {
     if entry.is_own() { @own_best is some(best) and not entry.beats(best) }
   }
-  // The next number is higher than any that's there.
+  // The numbers go down the page, with an older loaf last, and the next is higher than any of them.
+  // allow(slow-guard): there are at most 12.
+  claim every older in 0..@entries.size {
+    every newer in 0..older {
+      (@entries[newer].number() else 0) > (@entries[older].number() else 0)
+    }
+  }
+  claim @tries >= 0
   claim every entry in @entries {
     if entry.number() is some(number) { number <= @tries }
   }
@@ -42,6 +49,10 @@ pub fn Book.new(saved: Loaf? = none) -> Book {
 
 // The number of the try that had this arrangement, if it's still in the book.
 pub fn Book.find(self, arrangement: Arrangement) -> Int? {
+  claim (result is not none) == any entry in @entries {
+    entry.attempt is some(attempt) and attempt.plan.is_same_as(arrangement.plan())
+  }
+
   plan = arrangement.plan()
   @entries
     .first_where(entry => entry.attempt is some(attempt) and attempt.plan.is_same_as(plan))
@@ -62,6 +73,16 @@ pub fn Book.enter(edit self, arrangement: Arrangement) {
       and @chosen == @tries
   }
 
+  // No older entry is ever rewritten.
+  claim every entry in @entries {
+    (old @entries).has(entry) or entry == Entry(@tries, arrangement)
+  }
+
+  // No try, even one of Desmond's, costs the player a minute of their own best.
+  claim if old @own_best is some(before) {
+    @own_best is some(after) and after.loaf.minutes_off() <= before.loaf.minutes_off()
+  }
+
   match @new_entry(arrangement) {
     some(entry) => @add(entry)
     none => @chosen = @find(arrangement)
@@ -70,6 +91,21 @@ pub fn Book.enter(edit self, arrangement: Arrangement) {
 
 fn Book.add(edit self, entry: Entry) {
   require entry.number() == @tries + 1
+
+  // It takes over as either best exactly when there's none, or it beats the one that's there.
+  claim @best == if old @best is some(before) and not entry.beats(before) { before } else { entry }
+  claim if entry.is_own() and not (old @own_best is some(before) and not entry.beats(before)) {
+    @own_best == entry
+  } else {
+    @own_best == old @own_best
+  }
+
+  // Only a full book loses an entry, and any that's older than that one is a best.
+  claim @entries.size == min(12, old @entries.size + 1)
+  claim every i, gone in old @entries {
+    @entries.has(gone)
+      or every j, older in old @entries { j <= i or older == @best or older == @own_best }
+  }
 
   @tries += 1
   @chosen = @tries
@@ -87,6 +123,8 @@ fn better(best: Entry?, entry: Entry) -> Entry {
 }
 
 pub fn Book.choose(edit self, number: Int) {
+  claim identical(self, Book { ..old self, chosen: @chosen })
+
   if @entries.any(entry => entry.number() == number) { @chosen = number }
 }
 

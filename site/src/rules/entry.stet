@@ -1,8 +1,9 @@
 // One line of a scorebook.
 import json { Json }
-import ./arrangement { Arrangement, Plan }
+import ./arrangement { Arrangement, Plan, is_laid_again }
 import ./dough { Loaf }
 import ./ending { Ending, ending_of }
+import ./nights { Night }
 import ./roll
 import ./solutions
 
@@ -13,6 +14,10 @@ pub data Entry { loaf: Loaf, attempt: Attempt? = none }
 pub Entry is Json
 
 pub fn Entry.new(number: Int, arrangement: Arrangement) -> Entry {
+  // Set up again and played, it gives exactly the figures that it shows.
+  claim result.is_borne_out_on(arrangement.night)
+
+  proof is_laid_again(arrangement)
   rolled = roll.run(arrangement)
   attempt = Attempt {
     number,
@@ -24,6 +29,14 @@ pub fn Entry.new(number: Int, arrangement: Arrangement) -> Entry {
   Entry { loaf: roll.loaf_from(arrangement, rolled), attempt }
 }
 
+spec fn Entry.is_borne_out_on(self, night: Night) -> Bool {
+  attempt = @attempt else return false
+  again = Arrangement(night, plan: attempt.plan)
+  again.coins == attempt.plan.coins
+    and attempt.ending == ending_of(night, roll.run(again))
+    and @loaf == roll.loaf_from(again, roll.run(again))
+}
+
 pub fn Entry.number(self) -> Int? { @attempt?.number }
 pub fn Entry.is_own(self) -> Bool { @attempt?.is_desmonds != true }
 
@@ -32,6 +45,15 @@ pub fn Entry.distance(self) -> Int? {
 }
 
 pub fn Entry.beats(self, other: Entry) -> Bool {
+  claim if @loaf.minutes_late.abs() != other.loaf.minutes_late.abs() {
+    result == (@loaf.minutes_late.abs() < other.loaf.minutes_late.abs())
+  } else {
+    result
+      == (@loaf == other.loaf
+        and @attempt?.ending is some(:miss(ours))
+        and not (other.attempt?.ending is some(:miss(theirs)) and theirs <= ours))
+  }
+
   // All of a night's misses bake the same loaf, and no knock bakes that one.
   if @loaf != other.loaf { return @loaf.minutes_off() < other.loaf.minutes_off() }
   distance = @distance() else return false

@@ -3,6 +3,7 @@ import json { Json }
 import ./arrangement { Arrangement, Plan }
 import ./book { Book }
 import ./dough { Loaf }
+import ./entry { Entry }
 import ./nights { Night }
 import ./roll
 
@@ -29,6 +30,14 @@ pub fn Season.record(edit self, arrangement: Arrangement) {
   spec is_new = old @book(played).find(arrangement) is none
   claim if is_new {
     @best.get(played) is some(kept) and kept.minutes_off() <= loaf.minutes_off()
+  }
+
+  // A new try goes at the top of its night's book, and an old one adds nothing.
+  claim if is_new {
+    @book(played).entries.first() == Entry(@book(played).tries, arrangement)
+      and @book(played).tries == old @book(played).tries + 1
+  } else {
+    @book(played).entries == old @book(played).entries
   }
 
   // A loaf replaces the night's best only if it's nearer to the peak, and nothing else changes.
@@ -69,6 +78,8 @@ pub fn Season.record(edit self, arrangement: Arrangement) {
 }
 
 pub fn Season.choose(edit self, night: Night, number: Int) {
+  claim identical(@best, old @best) and @book(night).entries == old @book(night).entries
+
   var book = @book(night)
   book.choose(number)
   @books[night] = book
