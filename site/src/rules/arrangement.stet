@@ -78,6 +78,7 @@ spec fn is_allowed(night: Night, plan: Plan) -> Bool {
     }
 }
 
+// Writing an arrangement down and setting it up again loses nothing.
 pub proof fn is_laid_again(arrangement: Arrangement) {
   claim identical(Arrangement(arrangement.night, plan: arrangement.plan()), arrangement)
 }

@@ -1,6 +1,6 @@
 // One line of a scorebook.
 import json { Json }
-import ./arrangement { Arrangement, Plan, is_laid_again }
+import ./arrangement { Arrangement, Plan }
 import ./dough { Loaf }
 import ./ending { Ending, ending_of }
 import ./nights { Night }
@@ -17,7 +17,6 @@ pub fn Entry.new(number: Int, arrangement: Arrangement) -> Entry {
   // Set up again and played, it gives exactly the figures that it shows.
   claim result.is_borne_out_on(arrangement.night)
 
-  proof is_laid_again(arrangement)
   rolled = roll.run(arrangement)
   attempt = Attempt {
     number,
