@@ -174,6 +174,15 @@ test "a finger moves a utensil on a phone, and a second finger doesn't drop it" 
   expect place(tab) == "translate(450,330) rotate(340)"
 }
 
+test "on a phone, a utensil can be dragged from the drawer, past the dial, to the floor" {
+  tab = open_tab("/")
+  tab.resize(390, 800)
+  tab.finger_down("Lay out a spoon", 20.0, 20.0)
+  tab.finger_move(css("#floor"), 600.0, 200.0)
+  tab.finger_up()
+  expect place(tab)?.starts_with("translate(600,200)") == true
+}
+
 test "a second finger doesn't leave a turn hanging" {
   tab = open_tab("/")
   tab.click("Lay out a tea towel")
