@@ -21,7 +21,7 @@ fn cut_to(next: Stage) {
   @stage = next
   if @stage is :planning { Window.focus("play") }
 
-  // On a phone the player may have scrolled down to the lid, past the commentary.
+  // On a phone the player may have scrolled down to the drawer, or down the book.
   Window.scroll_to("top")
 }
 

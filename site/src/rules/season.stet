@@ -40,7 +40,7 @@ pub fn Season.record(edit self, arrangement: Arrangement) {
     @book(played).entries == old @book(played).entries
   }
 
-  // A loaf replaces the night's best only if it's nearer to the peak, and nothing else changes.
+  // A loaf replaces the night's best only if it's nearer to the peak. No other night changes.
   claim @best.get(played) == match (old @best).get(played) {
     some(before) if not is_new => before
     some(before) if before.minutes_late.abs() <= loaf.minutes_late.abs() => before
