@@ -156,6 +156,10 @@ dialog h2 { font: 1.6rem var(--serif); }
   .screen { position: sticky; top: 0; z-index: 2; }
   .screen, .coins { order: -2; }
   .desk > section * { scroll-margin-block: 64vw 4rem; }
+
+  /* The advice has to fit above the controls, so it comes before the chart. */
+  .desk > .coins { --dial-size: 1.05rem; gap: 0.2rem; padding-top: 0.5rem; }
+  .coins > .rise-chart { order: 1; }
 }
 
 @media (prefers-reduced-motion: reduce) {

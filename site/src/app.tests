@@ -2,6 +2,7 @@ import json
 import test_tabs { BrowserTab, css, open_tab }
 import ./helpers { bake, is_uncovered, night_tab, open_night, stack, tonight }
 import ./rules/arrangement { Plan }
+import ./rules/coins { Hour }
 import ./rules/dough { Loaf }
 import ./rules/nights { Night }
 import ./rules/season { Season }
@@ -225,6 +226,44 @@ test "a phone opens on the kitchen, the whole dial, its warning and Play" {
   tab.reload()
   expect tab.has_text(css(".topple"), warning)
   expect is_uncovered(tab, css(".dial")) and is_uncovered(tab, css(".topple"))
+  play = tab.bounding_box("Play")
+  expect tab.bounding_box(css("h1")).y >= 0.0 and play.y + play.height <= 800.0
+}
+
+test "a phone opens on the advice and the two times as well, whatever the dial says" {
+  set_time_limit(2m)
+  (night, coins, warning, advice): (Night, List<Hour>, Text, List<Text>) = each(
+    (:monday, [3], "curls", ["Too soon. Each coin holds it 20 minutes longer."]),
+    (:wednesday, [9], "wedged", ["Too soon. Each coin holds it 20 minutes longer."]),
+    (:monday, [], "balanced", ["Too soon. Each coin holds it 20 minutes longer."]),
+    (:monday, [6, 6, 6, 12, 3], "curls", ["Too late, however hard it lands. Take a coin off."]),
+    (
+      :monday,
+      [3, 3, 3],
+      "curls",
+      ["A gentle knock would let her doze until the peak.", "Any knock from 16% to 57% wins."],
+    ),
+    (
+      :wednesday,
+      [9, 9, 9, 9, 9, 9],
+      "wedged",
+      ["No time to doze. It will take a firm knock.", "Any knock from 66% to 100% wins."],
+    ),
+    (
+      :friday,
+      [12, 12, 12, 12, 12, 12],
+      "no room",
+      ["Only the faintest tap would let her doze long enough.", "Any knock from 10% to 20% wins."],
+    ),
+  )
+  tab = open_night(night, Plan { coins })
+  tab.resize(390, 800)
+  tab.reload()
+  expect tab.has_text(css(".topple"), warning) and tab.texts(css(".advice, .knocks")) == advice
+  for part in [".dial", ".topple", ".figures", "[role=status]:has(.advice)"] {
+    expect is_uncovered(tab, css(part))
+  }
+
   play = tab.bounding_box("Play")
   expect tab.bounding_box(css("h1")).y >= 0.0 and play.y + play.height <= 800.0
 }
