@@ -6,8 +6,8 @@ import ./entry { Entry }
 
 pub const max_entries = 12
 
-// The entries are newest first, and `tries` counts those that were pushed out too. `chosen` is the
-// number of the try whose track is in the flour.
+// The entries are newest first, and `tries` counts those that were pushed out or rubbed out too.
+// `chosen` is the number of the try whose track is in the flour.
 //
 // The two bests can't be worked out again from what's left. An early knock can tie with two misses
 // that don't tie with each other, so which is best may depend on a try that has gone.
@@ -120,6 +120,25 @@ fn Book.add(edit self, entry: Entry) {
 
 fn better(best: Entry?, entry: Entry) -> Entry {
   if best is some(kept) and not entry.beats(kept) { kept } else { entry }
+}
+
+// The numbers of the tries that can be rubbed out. A best never leaves the book, even if it missed.
+pub fn Book.spare_misses(self) -> List<Int> {
+  @entries.filter(entry => @can_spare(entry)).filter_map(entry => entry.number())
+}
+
+fn Book.can_spare(self, entry: Entry) -> Bool {
+  entry.is_miss() and entry != @best and entry != @own_best
+}
+
+// `numbers` are the tries that the player agreed to. Another tab may have changed the book since.
+pub fn Book.rub_out(edit self, numbers: [Int]) {
+  kept = @entries.filter(entry => {
+    not (@can_spare(entry) and entry.number() is some(number) and numbers.has(number))
+  })
+
+  @entries = kept
+  if not @entries.any(entry => entry.number() == @chosen) { @chosen = @entries.first()?.number() }
 }
 
 pub fn Book.choose(edit self, number: Int) {

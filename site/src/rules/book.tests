@@ -74,7 +74,31 @@ test "the best stays put when the miss that it beat is pushed out" {
   expect numbers(book).last() == 2 and bests(book) == (3, 3)
 }
 
-// The ticket's rule 4, for the model.
+fn Book.rub_out_all(edit self) { @rub_out(@spare_misses()) }
+
+test "rubbing out spares a miss that's the best, or the player's own best" {
+  var misses = after([bare([3, 3, 3]), bare([3, 3]), bare([])])
+  misses.rub_out_all()
+  expect numbers(misses) == [2] and misses.chosen == 2 and misses.spare_misses() == []
+
+  var helped = after([bare([3, 3]), solution(:monday), bare([3, 3, 3])])
+  helped.rub_out_all()
+  expect numbers(helped) == [2, 1] and bests(helped) == (2, 1)
+
+  // Late in the week, a miss can beat a knock.
+  var sunday = Book()
+  for outcome in [Outcome.near, :hopeless, :far] { sunday.play(outcome, false) }
+  sunday.rub_out_all()
+  expect numbers(sunday) == [2, 1] and bests(sunday) == (1, 1)
+}
+
+test "a loaf from before the book isn't rubbed out, even if the van woke her and it's been beaten" {
+  var book = after([bare([3, 3, 4]), bare([3, 3])], saved: 235)
+  book.rub_out([0, 1, 2])
+  expect numbers(book) == [1, 0] and book.chosen == 1
+}
+
+// Which try is best, for the model.
 fn replaces(outcome: Outcome, best: (Int, Outcome)?) -> Bool {
   (_, held) = best else return true
   misses = [Outcome.near, :far, :balanced]
@@ -85,7 +109,12 @@ fn replaces(outcome: Outcome, best: (Int, Outcome)?) -> Bool {
   outcome.minutes_late.abs() < held.minutes_late.abs()
 }
 
-test "the book agrees with a plain model" (has_old_miss: Bool, tries: [(Outcome, Bool); 30]) {
+// After some of the tries, the player chooses an entry and then rubs out the misses.
+test "the book agrees with a plain model" (
+  has_old_miss: Bool,
+  tries: [(Outcome, Bool); 30],
+  rubbings: List<(u8, u8)>,
+) {
   var book = Book(), listed = List<Int>()
   var best: (Int, Outcome)? = none, own: (Int, Outcome)? = none
   if has_old_miss {
@@ -110,5 +139,20 @@ test "the book agrees with a plain model" (has_old_miss: Bool, tries: [(Outcome,
 
     expect numbers(book) == listed.reversed() and bests(book) == kept
     expect book.tries == i + 1 and book.chosen == i + 1
+
+    (_, pick) = rubbings.first_where(it => it.0 % 64 == i) else continue
+    played_numbers = listed.filter(it => it != 0)
+    chosen = played_numbers[pick % played_numbers.size]
+    book.choose(chosen)
+    going = played_numbers.filter(it => {
+      tries[it - 1].0 is :near | :far | :balanced and it != kept.0 and it != kept.1
+    })
+
+    expect book.spare_misses() == going.reversed()
+    book.rub_out_all()
+    listed.retain(it => not going.has(it))
+    expect numbers(book) == listed.reversed() and bests(book) == kept and book.tries == i + 1
+    expect book.chosen
+      == if going.has(chosen) { listed.filter(it => it != 0).max() } else { chosen }
   }
 }

@@ -39,6 +39,9 @@ spec fn Entry.is_borne_out_on(self, night: Night) -> Bool {
 pub fn Entry.number(self) -> Int? { @attempt?.number }
 pub fn Entry.is_own(self) -> Bool { @attempt?.is_desmonds != true }
 
+// A loaf from before the book isn't a try, so it's never a miss.
+pub fn Entry.is_miss(self) -> Bool { @attempt?.ending is some(:miss(_) | :on_bowl) }
+
 pub fn Entry.distance(self) -> Int? {
   if @attempt?.ending is some(:miss(centimeters)) { centimeters } else { none }
 }

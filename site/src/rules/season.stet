@@ -85,6 +85,12 @@ pub fn Season.choose(edit self, night: Night, number: Int) {
   @books[night] = book
 }
 
+pub fn Season.rub_out(edit self, night: Night, numbers: [Int]) {
+  var book = @book(night)
+  book.rub_out(numbers)
+  @books[night] = book
+}
+
 pub fn Season.is_won(self, night: Night) -> Bool {
   claim result == (@best.get(night) is some(loaf) and -8 <= loaf.minutes_late <= 8)
 

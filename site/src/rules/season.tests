@@ -46,3 +46,32 @@ test "a saved entry, set up again and played, gives its figures and adds nothing
     expect season.book(night).entries == played.book(night).entries
   }
 }
+
+test "rubbing out keeps each try that rings the pan, and all else that's saved" (
+  night: Night,
+  plans: List<Plan>,
+) {
+  var before = Season {}
+  before.play(:monday, [3, 3, 4])
+  for hour in [Hour(2), 3] { before.play(:tuesday, [hour]) }
+  for plan in plans {
+    before.plans[night] = plan
+    before.record(before.arrangement(night))
+  }
+
+  var season = copy before
+  season.rub_out(night, season.book(night).spare_misses())
+  expect json.try_decode<Season>(json.encode(season)) == season
+  expect season.plans == before.plans and season.best == before.best
+  for other in Night.all {
+    expect other == night or season.book(other) == before.book(other)
+  }
+
+  book = season.book(night)
+  for entry in before.book(night).entries {
+    again = Arrangement(night, plan: entry.attempt?.plan else panic("there was no older loaf"))
+    stays = roll.run(again).knock is not none or entry == book.best or entry == book.own_best
+    expect book.entries.has(entry) == stays
+    expect book.new_entry(again)?.number() == if stays { none } else { book.tries + 1 }
+  }
+}
