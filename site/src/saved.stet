@@ -22,3 +22,5 @@ pub fn keep_try(arrangement: Arrangement) -> Book {
 }
 
 pub fn choose_try(night: Night, number: Int) { @slot.change(it => it.choose(night, number)) }
+
+pub fn rub_out(night: Night, numbers: List<Int>) { @slot.change(it => it.rub_out(night, numbers)) }

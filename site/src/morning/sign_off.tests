@@ -61,6 +61,16 @@ test "the standings count each night's tries, and name the nights that only Desm
   ]
 }
 
+test "the standings still count a try that was rubbed out" {
+  set_time_limit(2m)
+  tab = open_season(Season { best: Map.of(Night.all, it => (it, Loaf { minutes_late: 0 })) })
+  try_coins(tab, [])
+  for step in ["Scorebook", "Rub out misses", "Rub out"] { tab.click(step) }
+  expect tab.texts(css(".scorebook .name")) == ["Before the book"]
+  for step in ["Hint", "Set it all up", "Play", "Skip to the loaf", "Sign off"] { tab.click(step) }
+  expect tab.texts(css(".scorecard dt")).last() == "Sunday · 2 tries"
+}
+
 test "Desmond congratulates a player who has won every night, even if he has bettered one" {
   tab = open_season(Season { best: Map.of(Night.all, it => (it, Loaf { minutes_late: Int(it) })) })
   for step in ["Hint", "Set it all up", "Play", "Skip to the loaf", "Sign off"] { tab.click(step) }

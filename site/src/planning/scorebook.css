@@ -23,6 +23,7 @@ h2 { outline: none; }
 .name { margin-right: auto; font: 1.05rem var(--serif); }
 b { flex: 1; color: var(--late); font-weight: 400; }
 .small { position: relative; padding-inline: 0.5rem; border: 1px solid var(--line); background: var(--raised); }
+.rub-out { justify-self: end; }
 
 /* A press anywhere on a card chooses it. */
 button.name { position: static; }
@@ -30,5 +31,5 @@ button.name::after { content: ""; position: absolute; inset: 0; }
 
 /* Beside the kitchen the book takes the height that's there, and scrolls within it. */
 @media (width > 56rem) {
-  .scorebook { flex: 1 1 0; grid-template-rows: auto minmax(0, 1fr); min-height: 0; max-height: calc(100dvh - 8.5rem); }
+  .scorebook { flex: 1 1 0; grid-template-rows: auto auto minmax(0, 1fr); min-height: 0; max-height: calc(100dvh - 8.5rem); }
 }

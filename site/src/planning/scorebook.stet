@@ -1,8 +1,10 @@
 // Tonight's tries.
 import fields
 import extra/data_table { column }
+import widgets/dialog
 import ../commentary/script { lateness }
 import ../rules/arrangement { Arrangement }
+import ../rules/book { Book }
 import ../rules/dough { Peak, clock_text }
 import ../rules/entry { Attempt, Entry }
 import ../saved
@@ -54,9 +56,10 @@ pub view Scorebook(on.set_up: Arrangement, on.watch: Arrangement) {
   live table = data_table.table(@lines, line => "{line.entry.number() else 0}", @columns)
 
   <section class="scorebook">
-    <h2 tabindex="-1" autofocus>
+    <h2 id="scorebook" tabindex="-1" autofocus>
       "{@night.day}’s scorebook" <small>"{setup.book.tries.with_noun("try", "tries")}"</small>
     </h2>
+    <RubOut/>
     <data_table.Table
       table={@table}
       label="Tries"
@@ -75,6 +78,44 @@ pub view Scorebook(on.set_up: Arrangement, on.watch: Arrangement) {
       }
     </data_table.Table>
   </section>
+}
+
+view RubOut() {
+  action ask() {
+    skip if running
+
+    night = setup.current.night
+    numbers = setup.book.spare_misses()
+    is_agreed = await dialog.confirm(
+      "Rub out {numbers.size.with_noun("miss", "misses")}?",
+      detail: small_print(setup.book),
+      accept: "Rub out",
+      is_destructive: true,
+    )
+
+    if not is_agreed { return }
+    saved.rub_out(night, numbers)
+
+    // The button is disabled now, so it can't have the focus back.
+    Window.focus("scorebook")
+  }
+
+  <button class="small rub-out" disabled={setup.book.spare_misses().is_empty()} on.click={ask()}>
+    "Rub out misses"
+  </button>
+}
+
+fn small_print(book: Book) -> Text {
+  var words = "This can’t be undone."
+  for entry in book.entries.filter(
+    it => it.is_miss() and (it == book.best or it == book.own_best)
+  ) {
+    number = entry.number() else panic("a miss is a try")
+    honor = if entry == book.best { "the night’s best" } else { "your own best" }
+    words.add(" Try {number} missed too, but it stays as {honor}.")
+  }
+
+  words
 }
 
 view Title(entry: Entry) {

@@ -256,3 +256,157 @@ test "a loaf that was saved before the book is its oldest entry, and has to be b
   ]
   expect tab.attribute(css(".trophy .crust"), "d")?.starts_with("M0 -138C") == true
 }
+
+fn names(tab: BrowserTab) -> List<Text> { tab.texts(css(".scorebook .name")) }
+
+// Presses the button in the open book, and agrees to this question.
+fn rub_out(tab: BrowserTab, question: Str) {
+  tab.click("Rub out misses")
+  expect tab.is_visible(question)
+  tab.click("Rub out")
+}
+
+test "rubbing out asks first, is saved, and makes a miss a new try again" {
+  set_time_limit(2m)
+  tab = open_tab("/")
+  tab.click("Scorebook")
+  expect tab.is_disabled("Rub out misses")
+  tab.click("Scorebook")
+  plays: List<List<Int>> = [[3, 3, 4], [3, 3, 3], [2, 2, 3], [3, 3], []]
+  for coins in plays { try_coins(tab, coins) }
+  saved_before = tab.stored(:local, "season")
+  for step in ["Scorebook", "Rub out misses"] { tab.click(step) }
+  expect tab.is_visible("Rub out 3 misses?") and tab.is_visible("This can’t be undone.")
+  tab.click("Cancel")
+  expect names(tab).size == 5 and tab.stored(:local, "season") == saved_before
+
+  rub_out(tab, "Rub out 3 misses?")
+  for is_reloaded in [false, true] {
+    if is_reloaded {
+      tab.reload()
+      for step in [night_tab("Mon"), "Scorebook"] { tab.click(step) }
+    }
+
+    expect tab.is_visible("5 tries") and tab.is_disabled("Rub out misses")
+    expect has_track_of(tab, [2, 2, 3])
+    tab.click("Scorebook")
+    expect read_book(tab) == [
+      "Try 3, 3, 75%, 3:50, 15 minutes early, 97 mm",
+      "Try 1, Best, Your own best, 3, 25%, 4:10, 5 minutes late, 135 mm",
+    ]
+  }
+
+  stack(tab, [3, 3])
+  tab.set_frame_rate(4)
+  tab.click("Play")
+  wait(7500ms)
+  expect tab.is_visible("This is try 6. The best so far is try 1, 5 minutes late.")
+  for step in ["Skip to the loaf", "Try again", "Scorebook"] { tab.click(step) }
+  expect names(tab) == ["Try 6", "Try 3", "Try 1"] and tab.is_visible("Missed by 43 cm")
+}
+
+test "rubbing out leaves the chosen try, the arrangement and its Undo alone" {
+  set_time_limit(2m)
+  tab = open_monday(three_wins[..2] + [Plan { coins: [2, 2, 2] }])
+  restack(tab, [6])
+  for step in ["Scorebook", "Try 1"] { tab.click(step) }
+  rub_out(tab, "Rub out 1 miss?")
+  expect names(tab) == ["Try 2", "Try 1"] and has_track_of(tab, [3, 3, 4])
+  tab.click("Scorebook")
+  expect tab.is_visible("1 of 12") and tab.is_visible("Take a coin from 6 o’clock")
+  tab.click("Undo")
+  expect tab.is_visible("0 of 12") and read_book(tab).size == 2
+}
+
+test "on a phone, rubbing out a full book leaves the tries that rang the pan" {
+  set_time_limit(2m)
+  tab = open_monday([three_wins[0]] + lone_coins)
+  tab.resize(390, 800)
+  tab.click("Scorebook")
+  expect names(tab) == [13, 12, 11, 10, 9, 8, 7, 6, 5, 4, 3, 1].map(number => "Try {number}")
+  expect is_uncovered(tab, "Rub out misses")
+  rub_out(tab, "Rub out 10 misses?")
+  expect names(tab) == ["Try 4", "Try 1"] and is_uncovered(tab, "Try 4")
+  tab.click("Scorebook")
+  expect read_book(tab)[0] == "Try 4, 1, 78%, 3:08, 57 minutes early, 76 mm"
+  try_coins(tab, [2, 2, 2])
+  tab.click("Scorebook")
+  expect names(tab) == ["Try 14", "Try 4", "Try 1"]
+}
+
+const win_and_miss: List<Plan> = [Plan { coins: [3, 3, 4] }, Plan { coins: [3, 3, 3] }]
+
+test "rubbing out shows in another tab, and changes no other night" {
+  set_time_limit(2m)
+  first = open_season(after(win_and_miss))
+  for hour in [2, 3] { try_coins(first, [hour]) }
+  second = open_tab("/")
+  for tab in [first, second] {
+    for step in [night_tab("Mon"), "Scorebook"] { tab.click(step) }
+  }
+
+  rub_out(first, "Rub out 1 miss?")
+  for tab in [first, second] {
+    expect names(tab) == ["Try 1"] and tab.is_disabled("Rub out misses")
+    tab.click(night_tab("Tue"))
+    expect tab.texts(css(".scorebook b")) == ["Missed by 331 cm", "Missed by 410 cm"]
+  }
+}
+
+test "with only a loaf from before the book left, the flour is clean" {
+  set_time_limit(2m)
+  tab = open_blank_tab()
+  tab.store(:local, "season", `{"best":[["monday",{"minutes_late":3}]],"plans":[]}`)
+  tab.visit("/")
+  tab.click(night_tab("Mon"))
+  try_coins(tab, [3, 3, 3])
+  tab.click("Scorebook")
+  rub_out(tab, "Rub out 1 miss?")
+  expect names(tab) == ["Before the book"] and tab.is_visible("137 mm")
+  expect tab.is_visible("1 try") and line(tab, ".track").is_empty()
+}
+
+test "the question names a miss that stays as a best" {
+  set_time_limit(2m)
+  (first, left, honor): (List<Plan>, List<Text>, Text) = each(
+    ([Plan {}], ["Try 2"], "the night’s best"),
+    ([solution(:monday).plan()], ["Try 2", "Try 1"], "your own best"),
+  )
+  tab = open_monday(first + [Plan { coins: [3, 3] }, Plan { coins: [3, 3, 3] }])
+  for step in ["Scorebook", "Rub out misses"] { tab.click(step) }
+  expect tab.is_visible("Rub out {(3 - left.size).with_noun("miss", "misses")}?")
+  expect tab.is_visible("This can’t be undone. Try 2 missed too, but it stays as {honor}.")
+  tab.click("Rub out")
+  expect names(tab) == left and has_track_of(tab, [3, 3]) and tab.is_disabled("Rub out misses")
+}
+
+test "the keyboard reaches the button, and keeps its place in the book" {
+  set_time_limit(2m)
+  tab = open_monday(win_and_miss)
+  tab.press_in("Scorebook", "enter")
+  tab.press("tab")
+  expect tab.is_focused("Rub out misses")
+  for key in ["enter", "escape"] { tab.press(key) }
+  expect names(tab) == ["Try 2", "Try 1"] and tab.is_focused("Rub out misses")
+  tab.press("enter")
+  tab.press_in("Rub out", "enter")
+  expect names(tab) == ["Try 1"] and tab.is_focused(css(".scorebook h2"))
+}
+
+test "tries that are entered while two tabs are asking aren't rubbed out" {
+  set_time_limit(2m)
+  asking = [open_monday(win_and_miss), open_tab("/")]
+  for tab in asking {
+    for step in [night_tab("Mon"), "Scorebook", "Rub out misses"] { tab.click(step) }
+  }
+
+  playing = open_tab("/")
+  playing.click(night_tab("Mon"))
+  try_coins(playing, [2, 2, 3])
+  try_coins(playing, [3, 3])
+  for tab in asking {
+    expect tab.is_visible("Rub out 1 miss?")
+    tab.click("Rub out")
+    expect names(tab) == ["Try 4", "Try 3", "Try 1"] and has_track_of(tab, [3, 3])
+  }
+}
