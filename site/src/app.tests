@@ -180,6 +180,10 @@ test "the laws open and close" {
   expect tab.has_text(css("dialog"), "within 8 minutes")
   expect tab.has_text(css("dialog"), "the faintest tap takes 36 minutes")
   expect tab.has_text(css("dialog"), "Study the Scorebook. It keeps 12 tries a night")
+  expect tab.has_text(
+    css("dialog"),
+    "“Rub out misses” takes out the tries that left the pan silent",
+  )
   tab.click("Quiet, please")
   expect tab.count(css("dialog")) == 0
 }

@@ -27,7 +27,7 @@ pub view Help(on.close) {
       </li>
       <li>
         <b>"Study the Scorebook. "</b>
-        "It keeps {max_entries} tries a night, with how near each miss came, and never drops the best or your own best. Choose one to put its track in the flour, set it up again, or watch it. A try with Hint’s whole solution still wins, but it’s marked as Desmond’s."
+        "It keeps {max_entries} tries a night, with how near each miss came, and never drops the best or your own best. Choose one to put its track in the flour, set it up again, or watch it. “Rub out misses” takes out the tries that left the pan silent, apart from those two bests. A try with Hint’s whole solution still wins, but it’s marked as Desmond’s."
       </li>
     </ol>
     <ul>
