@@ -30,15 +30,20 @@ pub fn open(night: Night) {
   setup.open(night)
 }
 
-pub fn play(arrangement: Arrangement) { watch(Programme(arrangement)) }
+pub fn play(arrangement: Arrangement) {
+  @counted_against = none
+  watch(Programme(arrangement))
+}
 
+// The morning's try has counted, so it isn't entered again if another tab has since rubbed it out.
 pub fn watch(programme: Programme) {
   sound.warm_up()
   cut_to(:on_air(programme))
-  @counted_against = none
 
   // One that's in the book has no result to give away.
-  if setup.book.find(programme.arrangement) is not none { count_try(programme) }
+  if setup.book.find(programme.arrangement) is not none {
+    @counted_against = saved.keep_try(programme.arrangement)
+  }
 }
 
 pub fn rearrange() { cut_to(:planning) }

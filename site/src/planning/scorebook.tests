@@ -410,3 +410,16 @@ test "tries that are entered while two tabs are asking aren't rubbed out" {
     expect names(tab) == ["Try 4", "Try 3", "Try 1"] and has_track_of(tab, [3, 3])
   }
 }
+
+test "watching the morning's try again doesn't bring it back, once another tab has rubbed it out" {
+  set_time_limit(2m)
+  (watching, rubbing) = (open_monday(three_wins[..1]), open_tab("/"))
+  restack(watching, [3, 3])
+  bake(watching)
+  for step in [night_tab("Mon"), "Scorebook"] { rubbing.click(step) }
+  rub_out(rubbing, "Rub out 1 miss?")
+  for step in ["Watch it again", "Skip to the loaf", "Try again"] { watching.click(step) }
+  expect names(rubbing) == ["Try 1"] and rubbing.is_visible("2 tries")
+  bake(watching)
+  expect names(rubbing) == ["Try 3", "Try 1"]
+}
