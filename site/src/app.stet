@@ -14,6 +14,9 @@ import ./saved
 
 with Voice = BrowserVoice {}
 
+// Nothing is rubbed out until the player has agreed.
+claim before saved.rub_out(_, _) { dialog.confirm returned true }
+
 view Page() {
   <div class="studio dark" on.keydown={if game.stage is :planning { keys.press(event) }}>
     <Header/>

@@ -124,21 +124,49 @@ fn better(best: Entry?, entry: Entry) -> Entry {
 
 // The numbers of the tries that can be rubbed out. A best never leaves the book, even if it missed.
 pub fn Book.spare_misses(self) -> List<Int> {
-  @entries.filter(entry => @can_spare(entry)).filter_map(entry => entry.number())
+  claim result.size == @entries.count(entry => @is_spare_miss(entry))
+  claim every entry in @entries {
+    @is_spare_miss(entry) == (entry.number() is some(number) and result.has(number))
+  }
+
+  @entries
+    .filter(entry => @can_spare(entry))
+    .map(entry => entry.number() else panic("a miss is a try"))
 }
 
 fn Book.can_spare(self, entry: Entry) -> Bool {
   entry.is_miss() and entry != @best and entry != @own_best
 }
 
+spec fn Book.is_spare_miss(self, entry: Entry) -> Bool {
+  attempt = entry.attempt else return false
+  attempt.ending is not :knock(_) and not [@best, @own_best].has(entry)
+}
+
 // `numbers` are the tries that the player agreed to. Another tab may have changed the book since.
 pub fn Book.rub_out(edit self, numbers: [Int]) {
+  // Exactly the spare misses among them go, and the rest stay as they were, in order.
+  claim @entries == (old @entries).filter(entry => {
+    not (@is_spare_miss(entry) and entry.number() is some(number) and numbers.has(number))
+  })
+
+  // The count of tries and both bests don't change.
+  claim identical(self, Book { ..old self, entries: @entries, chosen: @chosen })
+
+  // The chosen try stays chosen unless it has gone. Then the newest is, if there's one.
+  claim if old @chosen is none or @entries.any(entry => entry.number() == old @chosen) {
+    @chosen == old @chosen
+  } else {
+    @chosen == @entries.filter_map(entry => entry.number()).max()
+  }
+
   kept = @entries.filter(entry => {
     not (@can_spare(entry) and entry.number() is some(number) and numbers.has(number))
   })
 
   @entries = kept
-  if not @entries.any(entry => entry.number() == @chosen) { @chosen = @entries.first()?.number() }
+  remaining = @entries.filter_map(entry => entry.number())
+  if @chosen is some(number) and not remaining.has(number) { @chosen = remaining.max() }
 }
 
 pub fn Book.choose(edit self, number: Int) {

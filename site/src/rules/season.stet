@@ -86,6 +86,26 @@ pub fn Season.choose(edit self, night: Night, number: Int) {
 }
 
 pub fn Season.rub_out(edit self, night: Night, numbers: [Int]) {
+  // Whatever is asked for, no try that rang the pan is lost or altered, nor a loaf from before the
+  // book.
+  claim every entry in old @book(night).entries {
+    if entry.attempt?.ending is none | some(:knock(_)) { @book(night).entries.has(entry) }
+  }
+
+  // No arrangement changes, no night's loaf, no count of tries, and no other night's book.
+  claim identical(@plans, old @plans) and identical(@best, old @best)
+  claim @book(night).tries == old @book(night).tries
+  claim every other: Night {
+    other == night or @books.get(other) == (old @books).get(other)
+  }
+
+  // Of the tries that were asked for, only a best can stay after missing.
+  claim every entry in @book(night).entries {
+    if entry.is_miss() and entry.number() is some(number) and numbers.has(number) {
+      entry == @book(night).best or entry == @book(night).own_best
+    }
+  }
+
   var book = @book(night)
   book.rub_out(numbers)
   @books[night] = book
