@@ -72,6 +72,19 @@ pub fn try_coins(tab: BrowserTab, hours: [Int]) {
   leave_morning(tab)
 }
 
+// Opens the book, reads each entry apart from its two buttons, and closes it.
+pub fn read_book(tab: BrowserTab) -> List<Text> {
+  tab.click("Scorebook")
+  var entries = List<Text>()
+  for row in 1..=tab.count(css(".scorebook .name")) {
+    parts = tab.texts(css("tbody tr:nth-child({row}) :is(.name, .badge, .figure, b)"))
+    entries.push(parts.filter(it => it != "").join(", "))
+  }
+
+  tab.click("Scorebook")
+  entries
+}
+
 // Whether all of it shows between the picture and the controls, which both stay put on a phone.
 pub fn is_uncovered(tab: BrowserTab, target: Str) -> Bool {
   (box, picture) = (tab.bounding_box(target), tab.bounding_box(css(".screen")))

@@ -1,7 +1,7 @@
 import json
 import test_tabs { BrowserTab, css, in_row, open_blank_tab, open_tab, wait }
 import ../helpers {
-  bake, is_uncovered, leave_morning, line, night_tab, open_season, restack, stack, tonight,
+  bake, is_uncovered, leave_morning, line, night_tab, open_season, read_book, restack, stack, tonight,
   try_coins,
 }
 import ../pictures/svg { points }
@@ -13,19 +13,6 @@ import ../rules/season { Season }
 import ../rules/solutions { solution }
 
 with test_tabs
-
-// Opens the book, reads each entry apart from its two buttons, and closes it.
-fn read_book(tab: BrowserTab) -> List<Text> {
-  tab.click("Scorebook")
-  var entries = List<Text>()
-  for row in 1..=tab.count(css(".scorebook .name")) {
-    parts = tab.texts(css("tbody tr:nth-child({row}) :is(.name, .badge, .figure, b)"))
-    entries.push(parts.filter(it => it != "").join(", "))
-  }
-
-  tab.click("Scorebook")
-  entries
-}
 
 fn has_track_of(tab: BrowserTab, coins: List<Hour>) -> Bool {
   poses = roll.run(Arrangement(:monday, plan: Plan { coins })).poses
