@@ -1,5 +1,7 @@
+import json
 import test_tabs { BrowserTab, open_blank_tab }
 import ./helpers { bake, leave_morning, night_tab, read_book, restack }
+import ./rules/arrangement { Plan }
 
 with test_tabs
 
@@ -85,5 +87,58 @@ test "a win outlasts a spoon that's moved in a window which hasn't heard of it" 
   windows.check_monday(tab => {
     expect read_book(tab) == ["Try 1, Best, Your own best, 4, 76%, 4:09, 4 minutes late, 136 mm"]
     expect tab.is_enabled(night_tab("Tue"))
+  })
+}
+
+// Each kind of thing that a window saves, with the presses that lead up to it and those that do it.
+table Act | coins: List<Int> | lead_up: List<Text>             | presses: List<Text> {
+  win     | [1, 4, 4]        | ["Play"]                        | ["Skip to the loaf", "Rearrange"]
+  miss    | [3, 3]           | ["Play"]                        | ["Skip to the loaf", "Try again"]
+  rub_out | []               | ["Scorebook", "Rub out misses"] | ["Rub out", "Scorebook"]
+  choose  | []               | ["Scorebook"]                   | ["Try 1", "Scorebook"]
+  monday  | []               | []                              | ["Add a coin at 6 o’clock"]
+  tuesday | []               | []                              | ["Add a coin at 6 o’clock"]
+}
+
+test "whatever two windows save at once, neither undoes what the other did" {
+  set_time_limit(2m)
+  acts = [each(Act.all), each(Act.all)]
+  var season = Season {}
+  for plan in [Plan { coins: [3, 3, 4] }, Plan { coins: [3, 3, 3] }] {
+    season.record(Arrangement(:monday, plan: plan))
+  }
+
+  var windows = Windows(save: json.encode(season))
+  tabs = [windows.first, windows.second]
+  for i, act in acts {
+    if act != :tuesday { tabs[i].click(night_tab("Mon")) }
+    if not act.coins.is_empty() { restack(tabs[i], act.coins) }
+    for press in act.lead_up { tabs[i].click(press) }
+    windows.hear(false)
+  }
+
+  for i, act in acts {
+    for press in act.presses { tabs[i].click(press) }
+  }
+
+  windows.hear(false)
+
+  // What the book should list, by the last figure of each entry.
+  var kept: List<Text> = ["135 mm"]
+  if acts.has(:win) { kept.push("138 mm") }
+  if acts.has(:miss) { kept.push("Missed by 43 cm") }
+  numbers = ["Try 4", "Try 3"][3 - kept.size..].map(it => Text(it))
+    + if acts.has(:rub_out) { ["Try 1"] } else { ["Try 2", "Try 1"] }
+  if not acts.has(:rub_out) { kept.push("Missed by 118 cm") }
+
+  tabs[0].click(night_tab("Mon"))
+  book = read_book(tabs[0])
+  expect book.map(line => Text(line.cut(',').0)) == numbers
+  expect kept.all(figure => book.any(line => line.ends_with(figure)))
+  windows.check_monday(tab => {
+    expect read_book(tab) == book
+    expect tab.is_visible("Take a coin from 6 o’clock") == acts.has(:monday)
+    tab.click(night_tab("Tue"))
+    expect tab.is_visible("Take a coin from 6 o’clock") == acts.has(:tuesday)
   })
 }
