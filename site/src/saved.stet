@@ -1,26 +1,83 @@
 // The season, kept in the browser and shared by its tabs.
+import json
+import page
 import storage
 import ./rules/arrangement { Arrangement }
 import ./rules/book { Book }
+import ./rules/entry { Entry }
 import ./rules/nights { Night }
 import ./rules/season { Season }
+import ./rules/slip { Deed, Slip }
+
+const slip_prefix = "season/"
 
 live slot = storage.slot("season", Season {})
-pub live week = @slot.value
+var slips = read_slips()
+live _other_tabs = storage.watch("season", on.outside_change: read_again())
+
+pub live week: Season = {
+  var season = copy @slot.value
+  season.catch_up(@slips)
+  season
+}
+
+fn key_of(slip: Slip) -> Text { "{slip_prefix}{slip.name()}" }
+
+fn read_slips() -> List<Slip> {
+  Storage.keys(:local)
+    .filter(key => key.starts_with(slip_prefix))
+    .filter_map(key => json.try_decode<Slip>(try Storage.get(:local, key)))
+}
+
+// A tab that was frozen may have missed the news of a save.
+fn read_again() {
+  @slips = read_slips()
+  @slot.read_again()
+}
+
+fn keep(night: Night, deed: Deed) {
+  slip = Slip { id: page.uuid(), night, tries: @week.book(night).tries, deed }
+
+  // If there's no room for the slip, the season still takes it, and says if it has no room either.
+  _ = Storage.set(:local, key_of(slip), json.encode(slip))
+  earlier = @slips
+  @slot.change(it => it.add(slip, earlier))
+  @slips = read_slips()
+}
 
 pub fn keep_plan(arrangement: Arrangement) {
-  @slot.change(it => it.plans[arrangement.night] = arrangement.plan())
+  read_again()
+  keep(arrangement.night, :arrange(arrangement.plan()))
 }
 
 // Returns the night's book as it was just before.
 pub fn keep_try(arrangement: Arrangement) -> Book {
+  read_again()
+  before = @week.book(arrangement.night)
+  match before.find(arrangement) {
+    some(number) => choose_try(arrangement.night, number)
+    none => keep(arrangement.night, :enter(arrangement.plan()))
+  }
+
+  if not @slot.has_failed {
+    for slip in @slot.value.spent(@slips) { _ = Storage.set(:local, key_of(slip), none) }
+  }
+
+  before
+}
+
+pub fn choose_try(night: Night, number: Int) {
+  read_again()
+  known = @slips
   @slot.change(it => {
-    before = it.book(arrangement.night)
-    it.record(arrangement)
-    before
+    it.catch_up(known)
+    it.choose(night, number)
   })
 }
 
-pub fn choose_try(night: Night, number: Int) { @slot.change(it => it.choose(night, number)) }
-
-pub fn rub_out(night: Night, numbers: List<Int>) { @slot.change(it => it.rub_out(night, numbers)) }
+// `agreed` are the entries that the player was asked about. Some may have left the book since.
+pub fn rub_out(night: Night, agreed: List<Entry>) {
+  read_again()
+  going = agreed.filter(entry => @week.book(night).entries.has(entry))
+  keep(night, :rub_out(going.filter_map(entry => entry.attempt?.plan)))
+}

@@ -1,6 +1,6 @@
 import json
-import test_tabs { BrowserTab, open_blank_tab }
-import ./helpers { bake, leave_morning, night_tab, read_book, restack }
+import test_tabs { BrowserTab, open_blank_tab, open_tab }
+import ./helpers { bake, leave_morning, night_tab, read_book, restack, try_coins }
 import ./rules/arrangement { Plan }
 
 with test_tabs
@@ -141,4 +141,48 @@ test "whatever two windows save at once, neither undoes what the other did" {
     tab.click(night_tab("Tue"))
     expect tab.is_visible("Take a coin from 6 o’clock") == acts.has(:tuesday)
   })
+}
+
+// The page from before there were slips saved this, after (3, 3, 3), (3, 3), (2, 2, 2) and Rub out.
+const rubbed_out = `{"best":[["monday",{"minutes_late":235}]],"plans":[["monday",{"coins":[2,2,2],"pieces":[]}]],"books":[["monday",{"entries":[{"loaf":{"minutes_late":235},"attempt":{"number":2,"plan":{"coins":[3,3],"pieces":[]},"ending":{"miss":43},"is_desmonds":false}}],"tries":3,"best":{"loaf":{"minutes_late":235},"attempt":{"number":2,"plan":{"coins":[3,3],"pieces":[]},"ending":{"miss":43},"is_desmonds":false}},"own_best":{"loaf":{"minutes_late":235},"attempt":{"number":2,"plan":{"coins":[3,3],"pieces":[]},"ending":{"miss":43},"is_desmonds":false}},"chosen":2}]]}`
+
+test "an older page's save opens whole in both windows, and its count of tries goes on" {
+  set_time_limit(2m)
+  var windows = Windows(save: rubbed_out)
+  miss = "Try 2, Best, Your own best, 2, none, 8:00, 235 minutes late, 40 mm, Missed by 43 cm"
+  windows.check_monday(tab => { expect read_book(tab) == [miss] })
+  try_coins(windows.first, [3, 3, 3])
+  windows.hear(false)
+  windows.check_monday(tab => {
+    expect read_book(tab)
+      == ["Try 4, 3, none, 8:00, 235 minutes late, 40 mm, Missed by 118 cm", miss]
+  })
+}
+
+test "a tab that missed the news of a try still enters the next one after it" {
+  set_time_limit(2m)
+  var windows = Windows()
+  try_coins(windows.first, [3, 3, 4])
+  for key, text in stored_in(windows.first) {
+    windows.second.store(:local, key, text, is_heard: false)
+  }
+
+  try_coins(windows.second, [3, 3])
+  expect read_book(windows.second).map(line => Text(line.cut(',').0)) == ["Try 2", "Try 1"]
+}
+
+test "the browser's storage doesn't grow with the number of tries" {
+  set_time_limit(3m)
+  tab = open_tab("/")
+  for hour in 1..=10 {
+    tab.click("Clear everything")
+    for _ in 0..3 {
+      for step in ["Add a coin at {hour} o’clock", "Play", "Skip to the loaf"] { tab.click(step) }
+      leave_morning(tab)
+    }
+  }
+
+  // There's the season, its arrangement, the last 24 tries, and the best if that's older.
+  tab.click("Scorebook")
+  expect tab.is_visible("30 tries") and tab.stored_keys(:local).size <= 27
 }

@@ -86,6 +86,7 @@ view RubOut() {
 
     night = setup.current.night
     numbers = setup.book.spare_misses()
+    misses = setup.book.entries.filter(it => it.number() is some(number) and numbers.has(number))
     is_agreed = await dialog.confirm(
       "Rub out {numbers.size.with_noun("miss", "misses")}?",
       detail: small_print(setup.book),
@@ -94,7 +95,7 @@ view RubOut() {
     )
 
     if not is_agreed { return }
-    saved.rub_out(night, numbers)
+    saved.rub_out(night, misses)
 
     // The button is disabled now, so it can't have the focus back.
     Window.focus("scorebook")

@@ -1,8 +1,8 @@
 import json
 import test_tabs { BrowserTab, css, in_row, open_blank_tab, open_tab, wait }
 import ../helpers {
-  bake, is_uncovered, leave_morning, line, night_tab, open_season, read_book, restack, stack, tonight,
-  try_coins,
+  bake, is_uncovered, leave_morning, line, night_tab, open_season, read_book, restack, stack,
+  tonight, try_coins,
 }
 import ../pictures/svg { points }
 import ../rules/arrangement { Plan }
@@ -409,4 +409,16 @@ test "watching the morning's try again doesn't bring it back, once another tab h
   expect names(rubbing) == ["Try 1"] and rubbing.is_visible("2 tries")
   bake(watching)
   expect names(rubbing) == ["Try 3", "Try 1"]
+}
+
+test "a miss that's rubbed out and played again while the question is open is a new try, and stays" {
+  set_time_limit(2m)
+  (asking, other) = (open_monday(win_and_miss), open_tab("/"))
+  for step in ["Scorebook", "Rub out misses"] { asking.click(step) }
+  for step in [night_tab("Mon"), "Scorebook"] { other.click(step) }
+  rub_out(other, "Rub out 1 miss?")
+  other.click("Scorebook")
+  try_coins(other, [3, 3, 3])
+  asking.click("Rub out")
+  expect names(asking) == ["Try 3", "Try 1"]
 }
