@@ -1,5 +1,8 @@
-import test_tabs { BrowserTab, css, open_tab }
-import ../helpers { line, point_to }
+import json
+import test_tabs { BrowserTab, css, open_blank_tab, open_tab }
+import ../helpers { line, point_to, position }
+import ../rules/arrangement { Plan }
+import ../rules/season { Season }
 
 with test_tabs
 
@@ -230,4 +233,58 @@ test "however a drag is interrupted, the floor ends up showing what's saved" {
   shown = (place(tab), line(tab, ".chalk"))
   tab.reload()
   expect shown == (place(tab), line(tab, ".chalk"))
+}
+
+fn open_phone(pieces: List<Piece>) -> BrowserTab {
+  var season = Season {}
+  season.plans[:monday] = Plan { coins: [3], pieces }
+  tab = open_blank_tab()
+  tab.add_touch_screen()
+  tab.resize(390, 800)
+  tab.store(:local, "season", json.encode(season))
+  tab.visit("/")
+  tab
+}
+
+fn touch(tab: BrowserTab, at: Vector, to: Vector? = none) {
+  tab.finger_down(css("#floor"), at.x, at.y)
+  if to is some(end) { tab.finger_move(css("#floor"), end.x, end.y) }
+  tab.finger_up()
+}
+
+fn places(tab: BrowserTab) -> List<Vector> {
+  List.filled_by(tab.count(css(".piece")), i => position(tab, "#piece-{i + 1}"))
+}
+
+const spoon_and_board: List<Piece> = [
+  Piece { utensil: :spoon, x: 500, y: 250 },
+  Piece { utensil: :board, x: 500, y: 280 },
+]
+
+test "a finger drags the spoon that it's on, and not the board beside it" {
+  tab = open_phone(spoon_and_board)
+  touch(tab, Vector(500, 250), to: Vector(500, 150))
+  expect places(tab) == [Vector(500, 150), Vector(500, 280)]
+}
+
+test "a tap selects the spoon that it's on, or the board from the bare floor beyond that" {
+  (y, left) = each((250, "Utensil 1, a board"), (305, "Utensil 1, a spoon"))
+  tab = open_phone(spoon_and_board)
+  touch(tab, Vector(500, y))
+  tab.tap("Put it back")
+  expect tab.count(css(".piece")) == 1 and tab.is_visible(left)
+}
+
+test "a finger takes the second spoon from among all that the drawer has laid out" {
+  set_time_limit(2m)
+  tab = open_phone([])
+  for name in ["spoon", "board", "board", "rolling pin", "tea towel", "spoon", "board"] {
+    tab.tap("Lay out a {name}")
+  }
+
+  var expected = places(tab)
+  expect expected[5..] == [Vector(295, 110), Vector(350, 115)]
+  touch(tab, Vector(295, 110), to: Vector(295, 210))
+  expected[5] = Vector(295, 210)
+  expect places(tab) == expected
 }
