@@ -2,6 +2,7 @@ import json
 import test_tabs { BrowserTab, css, open_blank_tab, open_tab }
 import ../helpers { line, point_to, position }
 import ../rules/arrangement { Plan }
+import ../rules/pieces { Angle }
 import ../rules/season { Season }
 
 with test_tabs
@@ -287,4 +288,23 @@ test "a finger takes the second spoon from among all that the drawer has laid ou
   touch(tab, Vector(295, 110), to: Vector(295, 210))
   expected[5] = Vector(295, 210)
   expect places(tab) == expected
+}
+
+test "a finger anywhere along a utensil selects that one, whatever lies beside it" {
+  set_time_limit(2m)
+  (earlier, later, angle) = (each(Utensil.all), each(Utensil.all), each(Angle(0), 125))
+  if earlier == :towel and later == :towel { return }
+  first = Piece { utensil: earlier, x: 500, y: 200, angle }
+  second = Arrangement(:monday, plan: Plan { pieces: [first] })
+      .next_fit(Piece { ..first, utensil: later }, first.direction().turned_right() * 5.0)
+    else panic("there's room beside it")
+  tab = open_phone([first, second])
+  for part in [0.0, 0.5, 1.0] {
+    for i, piece in [first, second] {
+      touch(tab, piece.tail().mix(piece.tip(), part))
+      expect tab.count(css("#piece-{i + 1} .selected")) == 1
+    }
+  }
+
+  expect places(tab) == [first.center(), second.center()]
 }
