@@ -9,6 +9,7 @@ import ../pictures/utensils { UtensilPicture, placement }
 import ../rules/geometry { Vector }
 import ../rules/pieces { Piece, half_length }
 import ../rules/roll
+import ./finger { knob_offset, knob_radius, knob_reach, outline_margin }
 import ./hand
 import ./setup
 
@@ -77,9 +78,9 @@ view Movable(piece: Piece, number: Int) {
     <rect
       class="outline"
       class.selected={@is_selected}
-      x={-@reach - 34.0}
+      x={-@reach - outline_margin}
       y="-38"
-      width={2.0 * @reach + 68.0}
+      width={2.0 * (@reach + outline_margin)}
       height="76"
       rx="30"
     />
@@ -89,12 +90,12 @@ view Movable(piece: Piece, number: Int) {
       // The empty handler makes the knob follow the pointer. Its moves bubble up to the piece.
       <g
         class="knob"
-        transform="translate({@reach + 50.0} 0)"
-        on.pointerdown={hand.grab_knob(piece, event)}
+        transform="translate({@reach + knob_offset} 0)"
+        on.pointerdown={hand.grab(piece, event, is_by_knob: true)}
         on.pointermove={}
       >
-        <circle r="28" fill="transparent"/>
-        <circle r="14" fill="#f0b450"/>
+        <circle r={knob_reach} fill="transparent"/>
+        <circle r={knob_radius} fill="#f0b450"/>
         <path d="M6 3a6.5 6.5 0 1 1 0-6m1-5v6h-6" fill="none" stroke="#2a1c05" stroke-width="2"/>
       </g>
     }

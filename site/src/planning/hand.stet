@@ -1,4 +1,5 @@
 // Picking utensils up, moving them and putting them down. A drag changes nothing until it ends.
+import browser
 import page
 import widgets/toasts
 import ../rules/arrangement { Arrangement }
@@ -8,6 +9,7 @@ import ../rules/kitchen
 import ../rules/nights { Utensil }
 import ../rules/pieces { Piece }
 import ../rules/roll
+import ./finger { Drawn }
 import ./setup
 
 // How far a piece will slide to get clear of whatever it's dropped on.
@@ -95,11 +97,33 @@ fn begin(event: PointerEvent, original: Piece?, piece: Piece, motion: Motion) {
   }
 }
 
-pub fn grab(piece: Piece, event: PointerEvent) {
-  begin(event, piece, piece, :carry(piece.center() - floor_point(event)))
+fn take_hold(piece: Piece, is_by_knob: Bool, event: PointerEvent) {
+  begin(
+    event,
+    piece,
+    piece,
+    if is_by_knob { :turn } else { :carry(piece.center() - floor_point(event)) },
+  )
 }
 
-pub fn grab_knob(piece: Piece, event: PointerEvent) { begin(event, piece, piece, :turn) }
+// `hit` is the piece that the browser says was pressed, which only holds good for a mouse.
+pub fn grab(hit: Piece, event: PointerEvent, is_by_knob: Bool = false) {
+  if event.touch or event.pen { grab_by_finger(event) } else { take_hold(hit, is_by_knob, event) }
+}
+
+fn grab_by_finger(event: PointerEvent) {
+  (pieces, point) = (setup.current.pieces, floor_point(event))
+  floor = pieces.map(piece => Drawn { piece: as_held(piece), has_knob: piece == @selected })
+  index = finger.choose(floor, point) else return
+  take_hold(pieces[index], floor[index].is_by_knob(point), event)
+
+  // The browser would give the focus, which selects a piece, to the one that it hit. It would send
+  // the moves there too, and that may be a knob that's about to go.
+  event.prevent_default()
+  element = document.get_element_by_id("piece-{index + 1}") else panic("each piece is drawn")
+  element.focus(prevent_scroll: true)
+  element.set_pointer_capture(event.id)
+}
 
 pub fn grab_from_drawer(utensil: Utensil, event: PointerEvent) {
   if setup.current.in_drawer(utensil) == 0 { return }

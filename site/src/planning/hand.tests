@@ -308,3 +308,43 @@ test "a finger anywhere along a utensil selects that one, whatever lies beside i
 
   expect places(tab) == [first.center(), second.center()]
 }
+
+// The pin's knob is at (592, 200), and the board's edge is 4 units beyond it.
+const board_by_knob: List<Piece> = [
+  Piece { utensil: :board, x: 620, y: 200, angle: 90 },
+  Piece { utensil: :pin, x: 500, y: 200 },
+]
+
+test "a finger takes a knob that it's on, and a utensil that it's on beside a knob" {
+  set_time_limit(2m)
+  (is_pin_on_top, is_on_knob) = (each(false, true), each(false, true))
+  tab = open_phone(if is_pin_on_top { board_by_knob } else { board_by_knob.reversed() })
+  touch(tab, Vector(500, 200))
+  if is_on_knob {
+    touch(tab, Vector(600, 200), to: Vector(500, 400))
+  } else {
+    touch(tab, Vector(615, 200), to: Vector(315, 200))
+  }
+
+  tab.reload()
+  (board, pin) = if is_pin_on_top { ("#piece-1", "#piece-2") } else { ("#piece-2", "#piece-1") }
+  expect position(tab, board) == if is_on_knob { Vector(620, 200) } else { Vector(320, 200) }
+  expect tab.attribute(css(pin), "transform")
+    == "translate(500,200) rotate({if is_on_knob { 90 } else { 0 }})"
+}
+
+test "a finger reaches a lone utensil from all of its outline, and its knob from 28 units" {
+  set_time_limit(2m)
+  (x, y, placed) = each(
+    (500, 236, "translate(500,300) rotate(0)"),
+    (410, 200, "translate(500,300) rotate(0)"),
+    (583, 224, "translate(500,300) rotate(0)"),
+    (582, 200, "translate(500,200) rotate(50)"),
+    (608, 174, "translate(500,200) rotate(35)"),
+    (634, 200, "translate(500,200) rotate(35)"),
+  )
+  tab = open_phone([Piece { utensil: :board, x: 500, y: 200 }])
+  touch(tab, Vector(500, 200))
+  touch(tab, Vector(x, y), to: Vector(x, y + 100))
+  expect place(tab) == placed
+}
