@@ -1,6 +1,6 @@
 import json
 import test_tabs { BrowserTab, css, open_tab }
-import ./helpers { bake, is_uncovered, night_tab, open_night, stack, tonight }
+import ./helpers { bake, is_uncovered, night_tab, open_night, point_to, stack, tonight }
 import ./rules/arrangement { Plan }
 import ./rules/coins { Hour }
 import ./rules/dough { Loaf }
@@ -287,6 +287,34 @@ test "on a phone, Play brings the commentary back into sight" {
   tab.click("Play")
   expect tab.bounding_box(css("h1")).y >= 0.0
   expect not tab.bounding_box(css(".booth")).overlaps(tab.bounding_box(css(".screen")))
+}
+
+fn drop_board_on_oven(tab: BrowserTab) {
+  tab.hover("Lay out a board")
+  tab.pointer_down()
+  point_to(tab, 100.0, 60.0)
+  tab.pointer_up()
+}
+
+test "on a phone, a notice leaves the buttons uncovered" {
+  tab = open_tab("/")
+  tab.resize(390, 800)
+  is_full = each(false, true)
+  tab.set_storage_full(is_full)
+  if is_full { stack(tab, [3]) } else { drop_board_on_oven(tab) }
+  expect tab.is_visible(
+    if is_full {
+      "Your changes couldn't be saved on this device."
+    } else {
+      "There’s no room for it there."
+    }
+  )
+
+  notice = tab.bounding_box(css(".toast, #notices"))
+  expect 0.0 <= notice.y and notice.y + notice.height <= 800.0
+  for button in ["Undo", "Clear everything", "Scorebook", "Hint", "Play"] {
+    expect not notice.overlaps(tab.bounding_box(button))
+  }
 }
 
 test "clicking at random breaks nothing" {
