@@ -317,6 +317,41 @@ test "on a phone, a notice leaves the buttons uncovered" {
   }
 }
 
+test "however many notices show, none covers the buttons or another, on any shape of screen" {
+  set_time_limit(2m)
+  (width, height) = each(
+    (320, 568),
+    (390, 800),
+    (667, 375),
+    (768, 1024),
+    (600, 1400),
+    (897, 430),
+    (1024, 768),
+    (1366, 768),
+    (2560, 1300),
+  )
+  tab = open_tab("/")
+  tab.resize(width, height)
+  for _ in 0..3 { drop_board_on_oven(tab) }
+  tab.set_storage_full(true)
+  tab.press_in("Add a coin at 3 o’clock", "enter")
+  expect tab.count(css(".toast")) == 3
+  for step in ["Scorebook", "Scorebook", "Play", "Skip to the loaf"] {
+    tab.press_in(step, "enter")
+    for scroll in [-5000.0, 5000.0] {
+      tab.scroll_by(css(".controls"), 0.0, scroll)
+      [toasts, notice, row] = [".toasts", "#notices", ".controls"].map(
+        it => tab.bounding_box(css(it))
+      ) else panic("there are three")
+      expect not toasts.overlaps(row) and not notice.overlaps(row) and not notice.overlaps(toasts)
+      for box in [toasts, notice] {
+        expect box.x >= 0.0 and box.x + box.width <= F64(width)
+        expect box.y >= 0.0 and box.y + box.height <= F64(height)
+      }
+    }
+  }
+}
+
 test "clicking at random breaks nothing" {
   set_time_limit(3m)
   tab = open_tab("/")
