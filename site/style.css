@@ -117,7 +117,11 @@ dialog { width: min(36rem, 100vw - 2rem); border: 1px solid var(--line); border-
 dialog h2 { font: 1.6rem var(--serif); }
 .quote { color: var(--flour); font: italic 1.2rem / 1.4 var(--serif); }
 
+/* Notices keep to the side of the desk, and so clear of its buttons. Stet's own lie over the title. */
 .toasts { --toasts-inset: auto auto 1rem 1rem; }
+#notices, #reload-notice { inset: 0.5rem 0.5rem auto; max-width: min(32rem, 100vw - 1rem); max-height: 4.5rem; margin: 0; font-size: 0.85rem; }
+#notices > p { margin-block: 0.4em; }
+body:has(> #notices > p) { --toasts-top: 5rem; padding-bottom: 0; }
 
 .breathing { animation: breathe 2.4s ease-in-out infinite alternate; }
 .jar { animation: arrive 0.7s ease-out; }
@@ -149,6 +153,13 @@ dialog h2 { font: 1.6rem var(--serif); }
   /* The drawer stays next to the floor, and Play stays in reach. */
   .screen, .drawer, .scorebook { order: -1; }
   .desk > .controls { position: sticky; bottom: 0; padding-block: 0.5rem; background: var(--night); }
+
+  /* The buttons take the whole width here, so toasts hang from the top and stop short of them. */
+  .toasts {
+    --toasts-inset: var(--toasts-top, 0rem) auto auto 0.5rem;
+    max-height: calc(100dvh - var(--toasts-top, 0rem) - 5rem);
+    overflow-y: auto;
+  }
 }
 
 /* The floor stays in sight as the page scrolls, so the dial can come before the drawer. */

@@ -331,8 +331,8 @@ test "however many notices show, none covers the buttons or another, on any shap
     (2560, 1300),
   )
   tab = open_tab("/")
-  tab.resize(width, height)
   for _ in 0..3 { drop_board_on_oven(tab) }
+  tab.resize(width, height)
   tab.set_storage_full(true)
   tab.press_in("Add a coin at 3 o’clock", "enter")
   expect tab.count(css(".toast")) == 3
