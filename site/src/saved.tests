@@ -1,6 +1,6 @@
 import json
-import test_tabs { BrowserTab, open_blank_tab, open_tab }
-import ./helpers { bake, leave_morning, night_tab, read_book, restack, try_coins }
+import test_tabs { BrowserTab, css, open_blank_tab, open_tab, wait }
+import ./helpers { bake, leave_morning, night_tab, read_book, restack, tonight, try_coins }
 import ./rules/arrangement { Plan }
 
 with test_tabs
@@ -185,4 +185,34 @@ test "the browser's storage doesn't grow with the number of tries" {
   // There's the season, its arrangement, the last 24 tries, and the best if that's older.
   tab.click("Scorebook")
   expect tab.is_visible("30 tries") and tab.stored_keys(:local).size <= 27
+}
+
+// The same page saved this after winning Monday with (2, 2, 2, 3).
+const monday_won = `{"best":[["monday",{"minutes_late":4}]],"plans":[["monday",{"coins":[2,2,2,3],"pieces":[]}]],"books":[["monday",{"entries":[{"loaf":{"minutes_late":4},"attempt":{"number":1,"plan":{"coins":[2,2,2,3],"pieces":[]},"ending":{"knock":76},"is_desmonds":false}}],"tries":1,"best":{"loaf":{"minutes_late":4},"attempt":{"number":1,"plan":{"coins":[2,2,2,3],"pieces":[]},"ending":{"knock":76},"is_desmonds":false}},"own_best":{"loaf":{"minutes_late":4},"attempt":{"number":1,"plan":{"coins":[2,2,2,3],"pieces":[]},"ending":{"knock":76},"is_desmonds":false}},"chosen":1}]]}`
+
+const unreadable = "The saved season couldn’t be read, so what you had played may be gone."
+
+fn open_save(text: Text?) -> BrowserTab {
+  tab = open_blank_tab()
+  tab.store(:local, "season", text)
+  tab.visit("/")
+  tab
+}
+
+test "a damaged save is announced until that's dismissed, and its text is kept aside" {
+  set_time_limit(2m)
+  damaged = monday_won[..monday_won.size - 5]
+  tab = open_save(damaged)
+  tab.set_frame_rate(1)
+  expect tonight(tab) == "Mon" and tab.count(css(".trophy[aria-label=unbaked]")) == 7
+  expect tab.is_visible(unreadable)
+  restack(tab, [2, 2, 2, 3])
+  wait(1m)
+  expect tab.texts(css(".toast > span")) == [unreadable]
+  tab.click("Dismiss")
+  bake(tab)
+  expect not tab.is_visible(unreadable)
+  tab.reload()
+  expect tonight(tab) == "Tue" and not tab.is_visible(unreadable)
+  expect tab.stored(:local, "season.unread") == damaged
 }
