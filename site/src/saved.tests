@@ -216,3 +216,23 @@ test "a damaged save is announced until that's dismissed, and its text is kept a
   expect tonight(tab) == "Tue" and not tab.is_visible(unreadable)
   expect tab.stored(:local, "season.unread") == damaged
 }
+
+type Damage = intact | missing | cut(u16) | overwrite(u16, u8)
+
+test "whatever is saved, the page says that it can't be read exactly when it can't" (
+  damage: Damage,
+) {
+  set_time_limit(2m)
+  text: Text? = match damage {
+    :intact => monday_won
+    :missing => none
+    :cut(size) => monday_won[..size % monday_won.size]
+    :overwrite(place, byte) => {
+      at = place % monday_won.size
+      "{monday_won[..at]}{Char(32 + byte % 95)}{monday_won[at + 1..]}"
+    }
+  }
+
+  expect open_save(text).is_visible(unreadable)
+    == (text is some(stored) and json.try_decode<Season>(stored) is none)
+}
