@@ -331,11 +331,12 @@ test "however many notices show, none covers the buttons or another, on any shap
     (2560, 1300),
   )
   tab = open_tab("/")
+  tab.store(:local, "season", "crumbs")
   for _ in 0..3 { drop_board_on_oven(tab) }
   tab.resize(width, height)
   tab.set_storage_full(true)
   tab.press_in("Add a coin at 3 o’clock", "enter")
-  expect tab.count(css(".toast")) == 3
+  expect tab.count(css(".toast")) == 4
   for step in ["Scorebook", "Scorebook", "Play", "Skip to the loaf"] {
     tab.press_in(step, "enter")
     for scroll in [-5000.0, 5000.0] {

@@ -2,6 +2,7 @@
 import json
 import page
 import storage
+import widgets/toasts
 import ./rules/arrangement { Arrangement }
 import ./rules/book { Book }
 import ./rules/entry { Entry }
@@ -19,6 +20,16 @@ pub live week: Season = {
   var season = copy @slot.value
   season.catch_up(@slips)
   season
+}
+
+task report_damage {
+  run while @slot.is_unreadable
+
+  toasts.show(
+    "The saved season couldn’t be read, so what you had played may be gone.",
+    kind: :warning,
+    duration: 0s,
+  )
 }
 
 fn key_of(slip: Slip) -> Text { "{slip_prefix}{slip.name()}" }

@@ -150,7 +150,10 @@ test "an older page's save opens whole in both windows, and its count of tries g
   set_time_limit(2m)
   var windows = Windows(save: rubbed_out)
   miss = "Try 2, Best, Your own best, 2, none, 8:00, 235 minutes late, 40 mm, Missed by 43 cm"
-  windows.check_monday(tab => { expect read_book(tab) == [miss] })
+  windows.check_monday(tab => {
+    expect read_book(tab) == [miss] and tab.count(css(".toast, #notices")) == 0
+  })
+
   try_coins(windows.first, [3, 3, 3])
   windows.hear(false)
   windows.check_monday(tab => {
@@ -215,6 +218,15 @@ test "a damaged save is announced until that's dismissed, and its text is kept a
   tab.reload()
   expect tonight(tab) == "Tue" and not tab.is_visible(unreadable)
   expect tab.stored(:local, "season.unread") == damaged
+}
+
+test "a save that's damaged after this page has won is announced too, though the win survives" {
+  tab = open_tab("/")
+  try_coins(tab, [2, 2, 2, 3])
+  tab.store(:local, "season", tab.stored(:local, "season").map(it => Text(it[..it.size - 5])))
+  expect tab.is_visible(unreadable)
+  tab.reload()
+  expect tab.is_visible(unreadable) and tonight(tab) == "Tue"
 }
 
 type Damage = intact | missing | cut(u16) | overwrite(u16, u8)
