@@ -1,7 +1,7 @@
 import codec
 import json
 import test_tabs { BrowserTab, css, open_tab, wait }
-import ../helpers { bake, line, stack }
+import ../helpers { bake, line, open_night, read_captions, stack }
 import ../rules/arrangement { Plan }
 import ../rules/nights { Night }
 import ../rules/pieces { Piece }
@@ -182,4 +182,32 @@ test "a lid with no room to land is broadcast as a miss, and the advice says why
   expect tab.is_visible("Eight o’clock, and it’s the removal van that wakes her.")
   wait(12s)
   expect words(tab)[2] == "The lid had no room to land. Topple it toward open floor."
+}
+
+// All that's said from the topple until the morning.
+fn said_of_roll(tab: BrowserTab) -> List<Text> {
+  tab.set_frame_rate(4)
+  for step in ["Play", "The roll"] { tab.click(step) }
+  read_captions(tab, "Try again").flat_map(it => it.lines)
+}
+
+test "a wedged lid is called wedged, and the advice is to give it room" {
+  set_time_limit(2m)
+  tab = open_night(:wednesday, Plan { coins: [9] })
+  expect tab.is_visible("The lid is wedged where it lands, and can’t roll.")
+  said = said_of_roll(tab)
+  expect said.has("It tips at 3:00, but it’s wedged where it lands.")
+  expect said.has("There’s the tip, and there it stays, wedged. You must give a lid room to roll.")
+  expect not said.any(it => it.contains("it’s away") or it.contains("wanting the pan"))
+  expect words(tab)[2] == "The lid was wedged where it landed. Give it room to roll."
+  expect scores(tab) == ["3:00", "none", "516 cm", "8:00", "4:45", "40 mm"]
+  expect words(tab)[1] == "She was up 195 minutes after the peak."
+}
+
+test "a lid that rolls and misses is away, wants the pan, and leaves a track to steer by" {
+  set_time_limit(2m)
+  tab = open_night(:monday, Plan { coins: [3, 3] })
+  said = said_of_roll(tab)
+  expect said.has("And it’s away, at 3:20.") and said.any(it => it.contains("wanting the pan"))
+  expect words(tab)[2] == "The lid missed the pan. Its track is still in the flour, to steer by."
 }
