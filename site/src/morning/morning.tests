@@ -2,9 +2,13 @@ import codec
 import json
 import test_tabs { BrowserTab, css, open_tab, wait }
 import ../helpers { bake, line, open_night, read_captions, stack }
-import ../rules/arrangement { Plan }
+import ../rules/arrangement { Arrangement, Plan }
+import ../rules/coins
+import ../rules/forecast { has_chalk_line }
+import ../rules/geometry { Vector }
+import ../rules/kitchen
 import ../rules/nights { Night }
-import ../rules/pieces { Piece }
+import ../rules/pieces { Angle, Piece }
 import ../rules/season { Season }
 
 with test_tabs
@@ -210,4 +214,48 @@ test "a lid that rolls and misses is away, wants the pan, and leaves a track to 
   said = said_of_roll(tab)
   expect said.has("And it’s away, at 3:20.") and said.any(it => it.contains("wanting the pan"))
   expect words(tab)[2] == "The lid missed the pan. Its track is still in the flour, to steer by."
+}
+
+// A board is laid this far from the bowl, where it may wedge the lid or leave it no room to land.
+type Nearby = Int where -140 <= it <= 140
+
+// Returns whether the dial calls it wedged.
+fn check_wording(arrangement: Arrangement) -> Bool {
+  programme = Programme(arrangement)
+  is_wedged =
+    programme.topples() and not programme.roll.fell_back and not has_chalk_line(programme.roll)
+  cues = script.write(programme, Book())
+  opening = cues.first_where(it => it.at >= programme.start_of(:roll))?.words else ""
+  for line in [opening, cues[cues.size - 1].words, advice(programme)] {
+    expect line.contains("wedged") == is_wedged
+    expect not is_wedged or ["away", "wanting", "steer"].all(word => not line.contains(word))
+  }
+
+  is_wedged
+}
+
+test "the call, the replay and the advice say wedged exactly when the dial does" {
+  var wedged = 0
+  for night in Night.all {
+    for hour in coins.hours {
+      for other in coins.hours {
+        if check_wording(Arrangement(night, plan: Plan { coins: [hour, other] })) { wedged += 1 }
+      }
+    }
+  }
+
+  expect wedged > 0
+}
+
+test "they agree with the dial about a lid that meets a board beside the bowl, too" (
+  night: Night,
+  plan: Plan,
+  east: Nearby,
+  south: Nearby,
+  angle: Angle,
+) {
+  var arrangement = Arrangement(night, plan: plan)
+  board = Piece { utensil: :board, x: 0, y: 0, angle }
+  arrangement.lay(board.moved_to(kitchen.on(night).bowl + Vector(east, south)))
+  _ = check_wording(arrangement)
 }
