@@ -4,6 +4,7 @@ import ../rules/book { Book }
 import ../rules/coins
 import ../rules/dough { Loaf, clock_text }
 import ../rules/entry { Entry }
+import ../rules/forecast { is_wedged }
 import ../rules/roll { name_of, seconds_of }
 import ./phrases
 
@@ -108,6 +109,8 @@ fn play_by_play(programme: Programme) -> List<Cue> {
   time = clock_text(programme.lift_time())
   opening = if programme.roll.fell_back {
     "It tips at {time}, but there’s no room to land. It’s back on the bowl."
+  } else if is_wedged(programme.roll) {
+    "It tips at {time}, but it’s wedged where it lands."
   } else {
     "And it’s away, at {time}."
   }
@@ -168,6 +171,8 @@ fn aftermath(programme: Programme, book: Book) -> List<Cue> {
 fn analysis(programme: Programme) -> List<Cue> {
   words = match programme.loaf().verdict() {
     _ if programme.roll.obstacle() is some(struck) => "There’s the tip, straight into the {name_of(struck)}, and back it goes. You must give a lid somewhere to land."
+    _ if is_wedged(programme.roll) =>
+      "There’s the tip, and there it stays, wedged. You must give a lid room to roll."
     _ if programme.roll.knock is none => "This is as near as it came. You can see it wanting the pan. Wanting isn’t enough at this level."
     :early => "Nothing wrong with the line, as you see. It has simply arrived before the bread."
     :peak => "Watch it again. Head still, rim through the line. I’d put that beside anything from the rye seasons."

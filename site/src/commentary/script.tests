@@ -12,12 +12,13 @@ test "the lines come in order, and all before the broadcast ends" (night: Night,
   for i in 1..cues.size { expect cues[i - 1].at <= cues[i].at < programme.length() }
 }
 
-test "Marjorie and the rim cam send the lid off exactly when it ends up on the floor" {
+test "the rim cam sends the lid off exactly when it ends up on the floor, as Marjorie does if it rolls" {
   (night, hour) = (each(Night.all), each(coins.hours))
   for other in coins.hours {
     programme = Programme(Arrangement(night, plan: Plan { coins: [hour, other] }))
     is_off = programme.roll.rest is some(rest) and rest.distance_to(kitchen.on(night).bowl) > 40.0
-    expect write(programme, Book()).any(it => it.words.contains("it’s away")) == is_off
+    expect write(programme, Book()).any(it => it.words.contains("it’s away"))
+      == (is_off and not is_wedged(programme.roll))
     expect programme.tipped(programme.length()) == if is_off { 1.0 } else { 0.0 }
     expect programme.tipped(programme.start_of(:rim)) == 0.0
   }

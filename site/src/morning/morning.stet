@@ -9,6 +9,7 @@ import ../pictures/rise_chart { RiseChart }
 import ../rules/book { Book }
 import ../rules/dough { Verdict, clock_text }
 import ../rules/ending { ending_of }
+import ../rules/forecast { is_wedged }
 import ./breakfast { Breakfast }
 
 table headline(verdict: Verdict) -> Str {
@@ -21,6 +22,10 @@ fn advice(programme: Programme) -> Str {
   if not programme.topples() { return "The lid never fell. Make one side of it heavier." }
   if programme.roll.fell_back {
     return "The lid had no room to land. Topple it toward open floor."
+  }
+
+  if is_wedged(programme.roll) {
+    return "The lid was wedged where it landed. Give it room to roll."
   }
 
   if programme.roll.knock is none {

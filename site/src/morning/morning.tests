@@ -222,16 +222,16 @@ type Nearby = Int where -140 <= it <= 140
 // Returns whether the dial calls it wedged.
 fn check_wording(arrangement: Arrangement) -> Bool {
   programme = Programme(arrangement)
-  is_wedged =
+  is_stuck =
     programme.topples() and not programme.roll.fell_back and not has_chalk_line(programme.roll)
   cues = script.write(programme, Book())
   opening = cues.first_where(it => it.at >= programme.start_of(:roll))?.words else ""
   for line in [opening, cues[cues.size - 1].words, advice(programme)] {
-    expect line.contains("wedged") == is_wedged
-    expect not is_wedged or ["away", "wanting", "steer"].all(word => not line.contains(word))
+    expect line.contains("wedged") == is_stuck
+    expect not is_stuck or ["away", "wanting", "steer"].all(word => not line.contains(word))
   }
 
-  is_wedged
+  is_stuck
 }
 
 test "the call, the replay and the advice say wedged exactly when the dial does" {

@@ -33,7 +33,7 @@ pub view Dial() {
         article = if struck == :fixture(:box) { "A" } else { "The" }
         <strong>"{article} {name_of(struck)} leaves the lid no room to land."</strong>
       }
-      some(_) if not forecast.has_chalk_line(hand.preview_roll) => {
+      _ if forecast.is_wedged(hand.preview_roll) => {
         <strong>"The lid is wedged where it lands, and can’t roll."</strong>
       }
       some(hour) => "Topples toward {hour} o’clock, then curls to its right."
