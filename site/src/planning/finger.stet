@@ -18,7 +18,7 @@ fn Drawn.knob_gap(self, point: Vector) -> F64 {
   disc(@piece.tip() + @piece.direction() * knob_offset, knob_radius).gap(point)
 }
 
-// Whether a finger here is nearer to turning it than to carrying it.
+// Whether a finger here turns it, rather than carrying it.
 pub fn Drawn.is_by_knob(self, point: Vector) -> Bool {
   is_in_reach = @knob_gap(point) <= knob_reach - knob_radius
     or (point - @piece.tip()).dot(@piece.direction()) > outline_margin
@@ -30,8 +30,20 @@ fn Drawn.gap(self, point: Vector) -> F64 {
   if @is_by_knob(point) { min(gap, @knob_gap(point)) } else { gap }
 }
 
+fn Drawn.is_under(self, point: Vector) -> Bool {
+  gap_to_picture(@piece, point) <= 0.0 or (@has_knob and @knob_gap(point) <= 0.0)
+}
+
 // Which of them it takes. They're listed from the bottom up.
 pub fn choose(floor: [Drawn], point: Vector) -> Size? {
-  floor.find_last_where(it => it.gap(point) <= 0.0)
+  // A finger that's on a utensil or its knob never takes a different one, unless it's on that too
+  // and that's on top.
+  claim every i, drawn in floor {
+    if drawn.is_under(point) {
+      result is some(taken) and taken >= i and floor[taken].is_under(point)
+    }
+  }
+
+  floor.find_last_where(it => it.is_under(point))
     else List.filled_by(floor.size, i => i).min_by(i => floor[i].gap(point))
 }

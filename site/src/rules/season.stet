@@ -119,8 +119,31 @@ pub fn Season.rub_out(edit self, night: Night, numbers: [Int]) {
 
 // Copies in the slips that it hasn't got. These have to be all the slips that are stored.
 pub fn Season.catch_up(edit self, slips: [Slip]) {
-  for slip in slips.filter(it => not @has_copied(it)).sorted_by(it => it.turn()) { @copy_in(slip) }
+  // No slip is copied in twice.
+  claim every slip in slips { @has_copied(slip) }
+  claim if (every slip in slips { old @has_copied(slip) }) {
+    identical(self, Season { ..old self, copied: @copied })
+  }
+
+  // Whatever the slips say, no night's loaf gets worse, so no win is lost.
+  claim @is_no_worse_than(old self)
+
+  spec before = self
+  for slip in slips.filter(it => not @has_copied(it)).sorted_by(it => it.turn()) {
+    invariant @is_no_worse_than(before)
+
+    @copy_in(slip)
+  }
+
   @copied = Set.of(slips.map(it => it.id))
+}
+
+spec fn Season.is_no_worse_than(self, earlier: Season) -> Bool {
+  every night: Night {
+    if earlier.best.get(night) is some(before) {
+      @best.get(night) is some(after) and after.minutes_late.abs() <= before.minutes_late.abs()
+    }
+  }
 }
 
 // Copies in a slip that has just been written, after any earlier ones that it hasn't got.
@@ -143,6 +166,8 @@ fn Season.has_copied(self, slip: Slip) -> Bool {
 }
 
 fn Season.copy_in(edit self, slip: Slip) {
+  claim @is_no_worse_than(old self)
+
   night = slip.night
   match slip.deed {
     :enter(plan) => @record(Arrangement(night, plan: plan))
@@ -157,6 +182,11 @@ fn Season.number_of(self, night: Night, plan: Plan) -> Int? {
 
 // The slips that can be thrown away, once this season has been saved.
 pub fn Season.spent(self, slips: [Slip]) -> List<Slip> {
+  // None goes before it's been copied in, and a try's stays for as long as that's in the book.
+  claim every slip in result {
+    @has_copied(slip) and if slip.deed is :enter(plan) { @number_of(slip.night, plan) is none }
+  }
+
   slips.filter(slip => {
     @has_copied(slip) and slip.tries < @book(slip.night).tries - max_lag and match slip.deed {
       :enter(plan) => @number_of(slip.night, plan) is none
