@@ -53,7 +53,7 @@ fn keep(night: Night, deed: Deed) {
   _ = Storage.set(:local, key_of(slip), json.encode(slip))
   earlier = @slips
   @slot.change(it => it.add(slip, earlier))
-  @slips = read_slips()
+  @slips.push(slip)
 }
 
 pub fn keep_plan(arrangement: Arrangement) {

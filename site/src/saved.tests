@@ -174,6 +174,22 @@ test "a tab that missed the news of a try still enters the next one after it" {
   expect read_book(windows.second).map(line => Text(line.cut(',').0)) == ["Try 2", "Try 1"]
 }
 
+test "a season whose storage fills up goes on from its unsaved tries, and saves them when it can" {
+  set_time_limit(2m)
+  tab = open_tab("/")
+  try_coins(tab, [3, 3, 3])
+  tab.set_storage_full(true)
+  try_coins(tab, [3, 3, 4])
+  try_coins(tab, [3, 3])
+  book = read_book(tab)
+  expect book.map(line => Text(line.cut(',').0)) == ["Try 3", "Try 2", "Try 1"]
+  tab.set_storage_full(false)
+  tab.click("Clear everything")
+  tab.reload()
+  tab.click(night_tab("Mon"))
+  expect read_book(tab) == book and tab.is_visible("0 of 12")
+}
+
 test "the browser's storage doesn't grow with the number of tries" {
   set_time_limit(3m)
   tab = open_tab("/")
