@@ -92,6 +92,12 @@ test "a coin that's added in a tab that was left open doesn't erase another tab'
   expect second.is_visible("Utensil 1, a spoon") and second.texts(css(".stacked")) == ["×3", "×1"]
 }
 
+test "a spoon from each of two tabs makes two" {
+  tabs = [open_tab("/"), open_tab("/")]
+  for tab in tabs { tab.press_in("Lay out a spoon", "enter") }
+  for tab in tabs { expect tab.count(css(".piece")) == 2 }
+}
+
 table Edit | button: Str {
   coin     | "Add a coin at 6 o’clock"
   spoon    | "Lay out a spoon"

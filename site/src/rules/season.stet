@@ -149,7 +149,8 @@ spec fn Season.is_no_worse_than(self, earlier: Season) -> Bool {
 // Copies in a slip that has just been written, after any earlier ones that it hasn't got.
 pub fn Season.add(edit self, slip: Slip, earlier: [Slip]) {
   @catch_up(earlier)
-  @catch_up(earlier + [slip])
+  @copy_in(slip)
+  @copied = Set.of((earlier + [slip]).map(it => it.id))
 }
 
 fn Season.has_copied(self, slip: Slip) -> Bool {
