@@ -1,11 +1,10 @@
-import json
 import test_tabs { BrowserTab, css, open_tab }
-import ./helpers { bake, is_uncovered, night_tab, open_night, point_to, stack, tonight }
+import ./helpers {
+  bake, is_uncovered, night_tab, open_night, point_to, season_at, stack, store_season, tonight,
+}
 import ./rules/arrangement { Plan }
 import ./rules/coins { Hour }
-import ./rules/dough { Loaf }
 import ./rules/nights { Night }
-import ./rules/season { Season }
 
 with test_tabs
 
@@ -17,8 +16,7 @@ fn win_monday(tab: BrowserTab) {
 test "the week begins with only the clock packed, and ends among boxes" {
   tab = open_tab("/")
   expect tab.texts(css(".carton")) == ["CLOCK"]
-  six_wins = Season { best: Map.of(Night.all[..6], night => (night, Loaf { minutes_late: 0 })) }
-  tab.store(:local, "season", json.encode(six_wins))
+  store_season(tab, season_at(:sunday))
   tab.click(night_tab("Sun"))
   expect tab.count(css(".carton")) == 15 and tab.count(css(".bare-patch")) == 6
   expect tab.texts(css(".slot small")) == ["1 left", "packed", "1 left", "packed"]

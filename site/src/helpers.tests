@@ -2,28 +2,63 @@ import json
 import test_tabs { BrowserTab, css, open_blank_tab, wait }
 import ./commentary/script { Cue }
 import ./coverage/voices { Voice }
-import ./rules/arrangement { Plan }
+import ./rules/arrangement { Arrangement, Plan }
+import ./rules/coins { Hour }
 import ./rules/dough { Loaf }
 import ./rules/geometry { Vector }
 import ./rules/nights { Night }
 import ./rules/season { Season }
 
-// Opens the page in a browser that has saved this season.
-pub fn open_season(season: Season) -> BrowserTab {
-  tab = open_blank_tab()
-  tab.store(:local, "season", json.encode(season))
+// Monday, with these coins on the lid and nothing on the floor.
+pub fn bare(coins: List<Hour>) -> Arrangement { Arrangement(:monday, plan: Plan { coins }) }
+
+// The first nights of the week have loaves that are this late, from before there were books.
+pub fn with_loaves(minutes_late: [Int]) -> Season {
+  var season = Season {}
+  for i, late in minutes_late { season.best[Night.all[i]] = Loaf { minutes_late: late } }
+  season
+}
+
+// Every night before this one is won. With no plan, it has its opening coin.
+pub fn season_at(night: Night, plan: Plan? = none) -> Season {
+  var season = with_loaves(List.filled(Int(night), 0))
+  if plan is some(laid) { season.plans[night] = laid }
+  season
+}
+
+// These have been played on Monday.
+pub fn with_tries(plans: [Plan]) -> Season {
+  var season = Season {}
+  for plan in plans { season.record(Arrangement(:monday, plan: plan)) }
+  season
+}
+
+// Opens the page in a browser that has this text as its saved season.
+pub fn open_save(text: Text?, browser: Str = "tab", is_phone: Bool = false) -> BrowserTab {
+  tab = open_blank_tab(browser: browser)
+  if is_phone {
+    tab.add_touch_screen()
+    tab.resize(390, 800)
+  }
+
+  tab.store(:local, "season", text)
   tab.visit("/")
   tab
 }
 
-// Every night before this one is won.
-pub fn open_night(night: Night, plan: Plan) -> BrowserTab {
-  var season = Season {
-    best: Map.of(Night.all[..Int(night)], it => (it, Loaf { minutes_late: 0 })),
-  }
+pub fn open_season(season: Season) -> BrowserTab { open_save(json.encode(season)) }
 
-  season.plans[night] = plan
-  open_season(season)
+pub fn open_night(night: Night, plan: Plan, is_phone: Bool = false) -> BrowserTab {
+  open_save(json.encode(season_at(night, plan: plan)), is_phone: is_phone)
+}
+
+pub fn stored_season(tab: BrowserTab) -> Season {
+  json.decode<Season>(tab.stored(:local, "season") else panic("nothing was saved"))
+}
+
+// An open page hears this as another tab's save.
+pub fn store_season(tab: BrowserTab, season: Season) {
+  tab.store(:local, "season", json.encode(season))
 }
 
 pub fn stack(tab: BrowserTab, hours: [Int]) {

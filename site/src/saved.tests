@@ -1,6 +1,8 @@
 import json
-import test_tabs { BrowserTab, css, open_blank_tab, open_tab, wait }
-import ./helpers { bake, leave_morning, night_tab, read_book, restack, tonight, try_coins }
+import test_tabs { BrowserTab, css, open_tab, wait }
+import ./helpers {
+  bake, leave_morning, night_tab, open_save, read_book, restack, tonight, try_coins, with_tries,
+}
 import ./rules/arrangement { Plan }
 
 with test_tabs
@@ -14,12 +16,7 @@ fn stored_in(tab: BrowserTab) -> Map<Text, Text> {
 }
 
 fn Windows.new(save: Text? = none) -> Windows {
-  (first, second) = (open_blank_tab(browser: "first"), open_blank_tab(browser: "second"))
-  for tab in [first, second] {
-    tab.store(:local, "season", save)
-    tab.visit("/")
-  }
-
+  (first, second) = (open_save(save, browser: "first"), open_save(save, browser: "second"))
   Windows { first, second, agreed: stored_in(first) }
 }
 
@@ -103,11 +100,7 @@ table Act | coins: List<Int> | lead_up: List<Text>             | presses: List<T
 test "whatever two windows save at once, neither undoes what the other did" {
   set_time_limit(2m)
   acts = [each(Act.all), each(Act.all)]
-  var season = Season {}
-  for plan in [Plan { coins: [3, 3, 4] }, Plan { coins: [3, 3, 3] }] {
-    season.record(Arrangement(:monday, plan: plan))
-  }
-
+  season = with_tries([Plan { coins: [3, 3, 4] }, Plan { coins: [3, 3, 3] }])
   var windows = Windows(save: json.encode(season))
   tabs = [windows.first, windows.second]
   for i, act in acts {
@@ -210,13 +203,6 @@ test "the browser's storage doesn't grow with the number of tries" {
 const monday_won = `{"best":[["monday",{"minutes_late":4}]],"plans":[["monday",{"coins":[2,2,2,3],"pieces":[]}]],"books":[["monday",{"entries":[{"loaf":{"minutes_late":4},"attempt":{"number":1,"plan":{"coins":[2,2,2,3],"pieces":[]},"ending":{"knock":76},"is_desmonds":false}}],"tries":1,"best":{"loaf":{"minutes_late":4},"attempt":{"number":1,"plan":{"coins":[2,2,2,3],"pieces":[]},"ending":{"knock":76},"is_desmonds":false}},"own_best":{"loaf":{"minutes_late":4},"attempt":{"number":1,"plan":{"coins":[2,2,2,3],"pieces":[]},"ending":{"knock":76},"is_desmonds":false}},"chosen":1}]]}`
 
 const unreadable = "The saved season couldn’t be read, so what you had played may be gone."
-
-fn open_save(text: Text?) -> BrowserTab {
-  tab = open_blank_tab()
-  tab.store(:local, "season", text)
-  tab.visit("/")
-  tab
-}
 
 test "a damaged save is announced until that's dismissed, and its text is kept aside" {
   set_time_limit(2m)

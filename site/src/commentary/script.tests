@@ -1,3 +1,4 @@
+import ../helpers { bare }
 import ../rules/arrangement { Arrangement, Plan }
 import ../rules/kitchen
 import ../rules/nights { Night }
@@ -25,15 +26,13 @@ test "the rim cam sends the lid off exactly when it ends up on the floor, as Mar
 }
 
 test "Marjorie gives the true times" {
-  said = write(Programme(Arrangement(:monday, plan: Plan { coins: [2, 2, 2, 3] })), Book())
-    .map(it => it.words)
+  said = write(Programme(bare([2, 2, 2, 3])), Book()).map(it => it.words)
   expect said.has("And it’s away, at 4:00.")
   expect said.has("She’s up, at 4:09. That’s 4 minutes after the peak.")
 }
 
 test "a miss is called as a miss" {
-  said =
-    write(Programme(Arrangement(:monday, plan: Plan { coins: [9] })), Book()).map(it => it.words)
+  said = write(Programme(bare([9])), Book()).map(it => it.words)
   expect said.has("Eight o’clock, and it’s the removal van that wakes her.")
 }
 
@@ -44,7 +43,7 @@ test "Desmond says how hard the knock was, and in the replay how it was timed" {
     ([3, 2, 2, 1, 1], "a proper clang.", "the dough was going over"),
     ([3, 3], "Not a whisper", "as near as it came"),
   )
-  cues = write(Programme(Arrangement(:monday, plan: Plan { coins: stacked })), Book())
+  cues = write(Programme(bare(stacked)), Book())
   [.., on_knock, _, on_replay] = cues.filter(it => it.speaker == :desmond) else panic("he's silent")
   expect on_knock.words.contains(knock) and on_replay.words.contains(replay)
 }
@@ -95,10 +94,6 @@ test "after the tip, a lid that falls back and one that rolls share no line but 
   for words in on_bowl {
     expect on_floor.has(words) == (words.contains("removal van") or words.contains("in the book"))
   }
-}
-
-fn bare(stacked: List<coins.Hour>) -> Arrangement {
-  Arrangement(:monday, plan: Plan { coins: stacked })
 }
 
 // What Marjorie and Desmond say of the last of these tries.

@@ -1,11 +1,11 @@
-import json
 import test_tabs { BrowserTab, becomes_true, css, open_tab, wait }
-import ../helpers { FakeVoice, line, night_tab, open_season, position, restack, stack, try_coins }
+import ../helpers {
+  FakeVoice, line, night_tab, open_night, open_season, position, restack, season_at, stack,
+  stored_season, try_coins,
+}
 import ../rules/arrangement { Plan }
 import ../rules/dough { Loaf }
 import ../rules/geometry { block }
-import ../rules/nights { Night }
-import ../rules/season { Season }
 import ../rules/solutions { solution }
 import ./voices { Voice }
 
@@ -124,19 +124,15 @@ test "a worse try that's stopped during the replay doesn't cost the rosette" {
 }
 
 fn on_air_on_tuesday(plan: Plan, best: Loaf? = none) -> BrowserTab {
-  var season = Season {}
-  season.best[:monday] = Loaf { minutes_late: 0 }
+  var season = season_at(:tuesday, plan: plan)
   if best is some(loaf) { season.best[:tuesday] = loaf }
-  season.plans[:tuesday] = plan
   tab = open_season(season)
   tab.set_frame_rate(4)
   for step in [night_tab("Tue"), "Play"] { tab.click(step) }
   tab
 }
 
-fn kept_on_tuesday(tab: BrowserTab) -> Int? {
-  json.decode<Season>(try tab.stored(:local, "season")).best.get(:tuesday)?.minutes_late
-}
+fn kept_on_tuesday(tab: BrowserTab) -> Int? { stored_season(tab).best.get(:tuesday)?.minutes_late }
 
 test "each kind of try is saved in the very frame that announces it, unless it's worse" {
   set_time_limit(2m)
@@ -225,17 +221,10 @@ test "a lid that dies against a box lies down beside it" {
 }
 
 test "a lid that falls back is seen and said to be on the bowl" {
-  tab = open_tab("/")
-  tab.set_frame_rate(5)
-  four_wins = Season { best: Map.of(Night.all[..4], night => (night, Loaf { minutes_late: 0 })) }
-  tab.store(:local, "season", json.encode(four_wins))
-  tab.reload()
-
   // On Friday there's a box just north of the bowl.
-  for step in ["Clear everything", "Add a coin at 12 o’clock", "Play", "The roll"] {
-    tab.click(step)
-  }
-
+  tab = open_night(:friday, Plan { coins: [12] })
+  tab.set_frame_rate(5)
+  for step in ["Play", "The roll"] { tab.click(step) }
   wait(2s)
   expect position(tab, ".rim-lid").x == 500.0
   expect tab.is_visible("It tips at 3:00, but there’s no room to land. It’s back on the bowl.")

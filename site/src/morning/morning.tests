@@ -1,5 +1,4 @@
 import codec
-import json
 import test_tabs { BrowserTab, css, open_tab, wait }
 import ../helpers { bake, line, open_night, read_captions, stack }
 import ../rules/arrangement { Arrangement, Plan }
@@ -9,7 +8,6 @@ import ../rules/geometry { Vector }
 import ../rules/kitchen
 import ../rules/nights { Night }
 import ../rules/pieces { Angle, Piece }
-import ../rules/season { Season }
 
 with test_tabs
 
@@ -173,14 +171,9 @@ test "after a silent pan, the advice is about the lid and not the timing" {
 
 test "a lid with no room to land is broadcast as a miss, and the advice says why" {
   set_time_limit(2m)
-  tab = open_tab("/")
-  tab.set_frame_rate(5)
   plan = Plan { coins: [3], pieces: [Piece { utensil: :board, x: 185, y: 250, angle: 90 }] }
-  tab.store(:local, "season", json.encode(Season {
-    plans: Map.of([plan], it => (Night.monday, it)),
-  }))
-
-  tab.reload()
+  tab = open_night(:monday, plan)
+  tab.set_frame_rate(5)
   for step in ["Play", "The roll"] { tab.click(step) }
   wait(4s)
   expect tab.is_visible("Eight o’clock, and it’s the removal van that wakes her.")

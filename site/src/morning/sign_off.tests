@@ -1,10 +1,9 @@
-import json
 import test_tabs { css, open_tab, wait }
 import ../coverage/voices { Voice }
 import ../helpers {
   FakeVoice, bake, expect_clear_speech, open_season, read_captions, restack, tonight, try_coins,
+  with_loaves,
 }
-import ../rules/dough { Loaf }
 
 with test_tabs
 
@@ -27,10 +26,7 @@ test "Desmond's arrangements win all seven nights in the page, and the broadcast
 }
 
 test "the standings give each night's own loaf, and count only the rosettes" {
-  tab = open_tab("/")
-  week = Season { best: Map.of(Night.all[..6], it => (it, Loaf { minutes_late: Int(it) })) }
-  tab.store(:local, "season", json.encode(week))
-  tab.reload()
+  tab = open_season(with_loaves([0, 1, 2, 3, 4, 5]))
   for step in ["Hint", "Set it all up", "Play", "Skip to the loaf", "Sign off"] { tab.click(step) }
   expect tab.is_visible("Seven nights won, with 3 rosettes.")
     and tab.count(css(".screen .rosette")) == 3
@@ -63,7 +59,7 @@ test "the standings count each night's tries, and name the nights that only Desm
 
 test "the standings still count a try that was rubbed out" {
   set_time_limit(2m)
-  tab = open_season(Season { best: Map.of(Night.all, it => (it, Loaf { minutes_late: 0 })) })
+  tab = open_season(with_loaves([0; 7]))
   try_coins(tab, [])
   for step in ["Scorebook", "Rub out misses", "Rub out"] { tab.click(step) }
   expect tab.texts(css(".scorebook .name")) == ["Before the book"]
@@ -72,7 +68,7 @@ test "the standings still count a try that was rubbed out" {
 }
 
 test "Desmond congratulates a player who has won every night, even if he has bettered one" {
-  tab = open_season(Season { best: Map.of(Night.all, it => (it, Loaf { minutes_late: Int(it) })) })
+  tab = open_season(with_loaves([0, 1, 2, 3, 4, 5, 6]))
   for step in ["Hint", "Set it all up", "Play", "Skip to the loaf", "Sign off"] { tab.click(step) }
   expect tab.texts(css(".scorecard dt"))[5..] == ["Saturday · 0 tries", "Sunday · 1 try"]
   expect tab.texts(css(".report p")) == [
@@ -84,7 +80,7 @@ test "Desmond congratulates a player who has won every night, even if he has bet
 
 test "the voices wait for each other in the sign-off too" with Voice = FakeVoice {} {
   set_time_limit(2m)
-  tab = open_season(Season { best: Map.of(Night.all, it => (it, Loaf { minutes_late: 0 })) })
+  tab = open_season(with_loaves([0; 7]))
   for step in [
     "Hint", "Set it all up", "Play", "Skip to the loaf", "Spoken commentary", "Sign off",
   ] {

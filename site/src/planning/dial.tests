@@ -1,11 +1,8 @@
-import json
 import test_tabs { BrowserTab, css, open_tab }
-import ../helpers { bake, line, open_night, stack }
+import ../helpers { bake, line, open_night, open_season, season_at, stack }
 import ../rules/arrangement { Plan }
-import ../rules/dough { Loaf }
 import ../rules/nights { Night }
 import ../rules/pieces { Piece }
-import ../rules/season { Season }
 
 with test_tabs
 
@@ -38,13 +35,9 @@ test "the forecast asks for the faintest tap on Tuesday, but not on Monday, when
   firm = "No time to doze. It will take a firm knock."
   too_late = "Too late, however hard it lands. Take a coin off."
 
-  tab = open_tab("/")
-  expect advice_up_to(tab, 5) == [too_soon, too_soon, gentle, firm, too_late]
-  var season = Season {}
-  season.best[:monday] = Loaf { minutes_late: 0 }
-  tab.store(:local, "season", json.encode(season))
-  tab.reload()
-  expect advice_up_to(tab, 6) == [too_soon, too_soon, faint, gentle, firm, too_late]
+  expect advice_up_to(open_tab("/"), 5) == [too_soon, too_soon, gentle, firm, too_late]
+  expect advice_up_to(open_season(season_at(:tuesday)), 6)
+    == [too_soon, too_soon, faint, gentle, firm, too_late]
 }
 
 test "the forecast gives the softest and hardest knocks that win, unless none does" {

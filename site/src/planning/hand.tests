@@ -1,9 +1,7 @@
-import json
-import test_tabs { BrowserTab, css, open_blank_tab, open_tab }
-import ../helpers { line, point_to, position }
+import test_tabs { BrowserTab, css, open_tab }
+import ../helpers { line, open_night, point_to, position }
 import ../rules/arrangement { Plan }
 import ../rules/pieces { Angle }
-import ../rules/season { Season }
 
 with test_tabs
 
@@ -236,15 +234,8 @@ test "however a drag is interrupted, the floor ends up showing what's saved" {
   expect shown == (place(tab), line(tab, ".chalk"))
 }
 
-fn open_phone(pieces: List<Piece>) -> BrowserTab {
-  var season = Season {}
-  season.plans[:monday] = Plan { coins: [3], pieces }
-  tab = open_blank_tab()
-  tab.add_touch_screen()
-  tab.resize(390, 800)
-  tab.store(:local, "season", json.encode(season))
-  tab.visit("/")
-  tab
+fn phone_with(pieces: List<Piece>) -> BrowserTab {
+  open_night(:monday, Plan { coins: [3], pieces }, is_phone: true)
 }
 
 fn touch(tab: BrowserTab, at: Vector, to: Vector? = none) {
@@ -263,14 +254,14 @@ const spoon_and_board: List<Piece> = [
 ]
 
 test "a finger drags the spoon that it's on, and not the board beside it" {
-  tab = open_phone(spoon_and_board)
+  tab = phone_with(spoon_and_board)
   touch(tab, Vector(500, 250), to: Vector(500, 150))
   expect places(tab) == [Vector(500, 150), Vector(500, 280)]
 }
 
 test "a tap selects the spoon that it's on, or the board from the bare floor beyond that" {
   (y, left) = each((250, "Utensil 1, a board"), (305, "Utensil 1, a spoon"))
-  tab = open_phone(spoon_and_board)
+  tab = phone_with(spoon_and_board)
   touch(tab, Vector(500, y))
   tab.tap("Put it back")
   expect tab.count(css(".piece")) == 1 and tab.is_visible(left)
@@ -278,7 +269,7 @@ test "a tap selects the spoon that it's on, or the board from the bare floor bey
 
 test "a finger takes the second spoon from among all that the drawer has laid out" {
   set_time_limit(2m)
-  tab = open_phone([])
+  tab = phone_with([])
   for name in ["spoon", "board", "board", "rolling pin", "tea towel", "spoon", "board"] {
     tab.tap("Lay out a {name}")
   }
@@ -298,7 +289,7 @@ test "a finger anywhere along a utensil selects that one, whatever lies beside i
   second = Arrangement(:monday, plan: Plan { pieces: [first] })
       .next_fit(Piece { ..first, utensil: later }, first.direction().turned_right() * 5.0)
     else panic("there's room beside it")
-  tab = open_phone([first, second])
+  tab = phone_with([first, second])
   for part in [0.0, 0.5, 1.0] {
     for i, piece in [first, second] {
       touch(tab, piece.tail().mix(piece.tip(), part))
@@ -318,7 +309,7 @@ const board_by_knob: List<Piece> = [
 test "a finger takes a knob that it's on, and a utensil that it's on beside a knob" {
   set_time_limit(2m)
   (is_pin_on_top, is_on_knob) = (each(false, true), each(false, true))
-  tab = open_phone(if is_pin_on_top { board_by_knob } else { board_by_knob.reversed() })
+  tab = phone_with(if is_pin_on_top { board_by_knob } else { board_by_knob.reversed() })
   touch(tab, Vector(500, 200))
   if is_on_knob {
     touch(tab, Vector(600, 200), to: Vector(500, 400))
@@ -343,7 +334,7 @@ test "a finger reaches a lone utensil from all of its outline, and its knob from
     (608, 174, "translate(500,200) rotate(35)"),
     (634, 200, "translate(500,200) rotate(35)"),
   )
-  tab = open_phone([Piece { utensil: :board, x: 500, y: 200 }])
+  tab = phone_with([Piece { utensil: :board, x: 500, y: 200 }])
   touch(tab, Vector(500, 200))
   touch(tab, Vector(x, y), to: Vector(x, y + 100))
   expect place(tab) == placed

@@ -1,21 +1,19 @@
-import json
-import test_tabs { BrowserTab, css, in_row, open_blank_tab, open_tab, wait }
+import test_tabs { BrowserTab, css, in_row, open_tab, wait }
 import ../helpers {
-  bake, is_uncovered, leave_morning, line, night_tab, open_season, read_book, restack, stack,
-  tonight, try_coins,
+  bake, bare, is_uncovered, leave_morning, line, night_tab, open_save, open_season, read_book,
+  restack, stack, store_season, stored_season, tonight, try_coins, with_tries,
 }
 import ../pictures/svg { points }
 import ../rules/arrangement { Plan }
 import ../rules/coins { Hour, hours }
 import ../rules/pieces { Piece }
 import ../rules/roll
-import ../rules/season { Season }
 import ../rules/solutions { solution }
 
 with test_tabs
 
 fn has_track_of(tab: BrowserTab, coins: List<Hour>) -> Bool {
-  poses = roll.run(Arrangement(:monday, plan: Plan { coins })).poses
+  poses = roll.run(bare(coins)).poses
   tab.attribute(css(".track"), "points") == points(poses.map(it => it.at))
 }
 
@@ -62,14 +60,8 @@ test "a tie, another look and a stop leave the best alone, and a reload keeps a 
   expect has_track_of(tab, [2, 2, 2, 3])
 }
 
-fn after(plans: [Plan]) -> Season {
-  var season = Season {}
-  for plan in plans { season.record(Arrangement(:monday, plan: plan)) }
-  season
-}
-
 fn open_monday(plans: [Plan]) -> BrowserTab {
-  tab = open_season(after(plans))
+  tab = open_season(with_tries(plans))
   tab.click(night_tab("Mon"))
   tab
 }
@@ -123,9 +115,9 @@ test "Hint's solution is Desmond's, whatever else is on the floor, until it's nu
   for step in ["Hint", "Set it all up", "Play", "Skip to the loaf", "Rearrange"] { tab.click(step) }
   expect tab.count(css(".trophy .rosette")) == 1 and tab.is_enabled(night_tab("Tue"))
 
-  var season = json.decode<Season>(tab.stored(:local, "season") else panic("nothing was saved"))
+  var season = stored_season(tab)
   season.plans[:monday].pieces.push(Piece { utensil: :towel, x: 400, y: 100 })
-  tab.store(:local, "season", json.encode(season))
+  store_season(tab, season)
   bake(tab)
   leave_morning(tab)
   tab.press_in("Utensil 2, a tea towel", "backspace")
@@ -211,20 +203,16 @@ test "watching adds nothing, even if another tab pushes the entry out meanwhile"
   set_time_limit(2m)
   tab = open_monday(three_wins)
   for step in ["Scorebook", in_row("Try 2", "Watch")] { tab.click(step) }
-  tab.store(:local, "season", json.encode(after(three_wins + lone_coins)))
+  store_season(tab, with_tries(three_wins + lone_coins))
   for step in ["Skip to the loaf", "Rearrange", "Scorebook"] { tab.click(step) }
   expect tab.is_visible("15 tries") and not tab.is_visible("Try 2")
 }
 
 test "a loaf that was saved before the book is its oldest entry, and has to be beaten" {
   set_time_limit(2m)
-  tab = open_blank_tab()
-  tab.store(
-    :local,
-    "season",
-    `{"best":[["monday",{"minutes_late":3}]],"plans":[["monday",{"coins":[2,2,2,3],"pieces":[]}]]}`,
+  tab = open_save(
+    `{"best":[["monday",{"minutes_late":3}]],"plans":[["monday",{"coins":[2,2,2,3],"pieces":[]}]]}`
   )
-  tab.visit("/")
   expect tonight(tab) == "Tue" and read_book(tab) == []
   tab.click(night_tab("Mon"))
   expect read_book(tab)
@@ -325,7 +313,7 @@ const win_and_miss: List<Plan> = [Plan { coins: [3, 3, 4] }, Plan { coins: [3, 3
 
 test "rubbing out shows in another tab, and changes no other night" {
   set_time_limit(2m)
-  first = open_season(after(win_and_miss))
+  first = open_season(with_tries(win_and_miss))
   for hour in [2, 3] { try_coins(first, [hour]) }
   second = open_tab("/")
   for tab in [first, second] {
@@ -342,9 +330,7 @@ test "rubbing out shows in another tab, and changes no other night" {
 
 test "with only a loaf from before the book left, the flour is clean" {
   set_time_limit(2m)
-  tab = open_blank_tab()
-  tab.store(:local, "season", `{"best":[["monday",{"minutes_late":3}]],"plans":[]}`)
-  tab.visit("/")
+  tab = open_save(`{"best":[["monday",{"minutes_late":3}]],"plans":[]}`)
   tab.click(night_tab("Mon"))
   try_coins(tab, [3, 3, 3])
   tab.click("Scorebook")

@@ -1,10 +1,9 @@
-import ./coins { Hour, hours }
+import ../helpers { bare }
+import ./coins { hours }
 import ./ending { Ending }
 import ./entry { Attempt }
 import ./nights { Night }
 import ./solutions { solution }
-
-fn bare(coins: List<Hour>) -> Arrangement { Arrangement(:monday, plan: Plan { coins }) }
 
 fn after(arrangements: [Arrangement], saved: Int? = none) -> Book {
   var book = Book(saved: saved.map(minutes_late => Loaf { minutes_late }))

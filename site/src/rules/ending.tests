@@ -1,12 +1,12 @@
 import ./arrangement { Arrangement, Plan }
 import ./coins { Hour }
 
-fn bare(night: Night, coins: List<Hour>) -> Ending {
+fn ending_with(night: Night, coins: List<Hour>) -> Ending {
   ending_of(night, roll.run(Arrangement(night, plan: Plan { coins })))
 }
 
 // The lone coin at 1 misses by 343.4. On Friday the lid falls back off a box.
-test bare {
+test ending_with {
   :monday, [3, 3, 3] => :miss(118)
   :monday, [3, 3]    => :miss(43)
   :monday, [2, 2, 2] => :miss(86)
@@ -18,5 +18,5 @@ test bare {
 }
 
 test "a wedged lid has left the bowl, so it has a distance" {
-  expect bare(:wednesday, [9]) is :miss(_)
+  expect ending_with(:wednesday, [9]) is :miss(_)
 }

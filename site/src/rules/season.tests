@@ -1,16 +1,13 @@
+import ../helpers { with_loaves }
 import ./coins { Hour }
 import ./ending { ending_of }
-
-fn with_loaves(loaves: [(Night, Int)]) -> Season {
-  Season { best: Map.of(loaves, it => (it.0, Loaf { minutes_late: it.1 })) }
-}
 
 fn Season.play(edit self, night: Night, coins: List<Hour>) {
   @record(Arrangement(night, plan: Plan { coins }))
 }
 
 test "a night keeps the loaf that's nearest to the peak, and the first of two that tie" {
-  var season = with_loaves([(:monday, -4)])
+  var season = with_loaves([-4])
 
   // These are 5, 4 and 2 minutes late.
   season.play(:monday, [3, 3, 4])
@@ -23,8 +20,8 @@ test "a night keeps the loaf that's nearest to the peak, and the first of two th
 
 test "play carries on from the first night that isn't won, or else from Sunday" {
   expect with_loaves([]).tonight() == :monday
-  expect with_loaves([(:monday, 8), (:tuesday, 9)]).tonight() == :tuesday
-  expect with_loaves(Night.all.map(night => (night, 0))).tonight() == :sunday
+  expect with_loaves([8, 9]).tonight() == :tuesday
+  expect with_loaves([0; 7]).tonight() == :sunday
 }
 
 test "a saved entry, set up again and played, gives its figures and adds nothing" (
