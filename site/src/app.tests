@@ -1,6 +1,7 @@
 import test_tabs { BrowserTab, css, open_tab }
 import ./helpers {
-  bake, is_uncovered, night_tab, open_night, point_to, season_at, stack, store_season, tonight,
+  add_coins, bake, is_uncovered, night_tab, open_night, point_to, season_at, set_coins,
+  store_season, tonight,
 }
 import ./rules/arrangement { Plan }
 import ./rules/coins { Hour }
@@ -9,7 +10,7 @@ import ./rules/nights { Night }
 with test_tabs
 
 fn win_monday(tab: BrowserTab) {
-  stack(tab, [2, 2, 2])
+  set_coins(tab, [2, 2, 2, 3])
   bake(tab)
 }
 
@@ -39,7 +40,7 @@ test "a night opens when the one before is won, and a worse try doesn't close it
 
 test "a rosette outlasts a lesser win, even from a tab that was already on air" {
   (first, second) = (open_tab("/"), open_tab("/"))
-  stack(second, [2, 2, 2])
+  set_coins(second, [2, 2, 2, 3])
   second.click("Play")
   for step in ["Hint", "Set it all up"] { first.click(step) }
   bake(first)
@@ -56,7 +57,7 @@ test "each night's arrangement outlasts a reload, and Undo stays within the nigh
   tab.click("On to Tuesday")
   expect tab.is_disabled("Undo")
   tab.click("Lay out a spoon")
-  stack(tab, [6, 6])
+  add_coins(tab, [6, 6])
   tab.click("Undo")
   tab.reload()
   expect tab.is_visible("2 of 12") and tab.count(css(".piece")) == 1
@@ -76,8 +77,8 @@ test "a loss in one tab doesn't erase a win that another made meanwhile" {
 
 test "if two tabs arrange the same night, both changes are kept" {
   (first, second) = (open_tab("/"), open_tab("/"))
-  stack(first, [6, 6])
-  stack(second, [3])
+  add_coins(first, [6, 6])
+  add_coins(second, [3])
   first.reload()
   expect first.texts(css(".stacked")) == ["×2", "×2"]
 }
@@ -85,7 +86,7 @@ test "if two tabs arrange the same night, both changes are kept" {
 test "a coin that's added in a tab that was left open doesn't erase another tab's route" {
   (first, second) = (open_tab("/"), open_tab("/"))
   for step in ["Hint", "Set it all up"] { second.click(step) }
-  stack(first, [6])
+  add_coins(first, [6])
   second.reload()
   expect second.is_visible("Utensil 1, a spoon") and second.texts(css(".stacked")) == ["×3", "×1"]
 }
@@ -146,7 +147,7 @@ test "Undo outlasts a loaf, and another tab's work on another night" {
   (first, second) = (open_tab("/"), open_tab("/"))
   win_monday(first)
   second.click(night_tab("Tue"))
-  stack(second, [6])
+  add_coins(second, [6])
   for step in ["Rearrange", "Undo"] { first.click(step) }
   expect first.is_visible("3 of 12") and second.is_visible("2 of 12")
 }
@@ -173,7 +174,7 @@ test "the week can be played on when nothing can be saved" {
   expect not tab.is_disabled(night_tab("Tue"))
   tab.click("On to Tuesday")
   expect tonight(tab) == "Tue"
-  stack(tab, [6, 6])
+  add_coins(tab, [6, 6])
   tab.click("Undo")
   expect tab.is_visible("2 of 12")
 }
@@ -305,7 +306,7 @@ test "on a phone, a notice leaves the buttons uncovered" {
   tab.resize(390, 800)
   is_full = each(false, true)
   tab.set_storage_full(is_full)
-  if is_full { stack(tab, [3]) } else { drop_board_on_oven(tab) }
+  if is_full { add_coins(tab, [3]) } else { drop_board_on_oven(tab) }
   expect tab.is_visible(
     if is_full {
       "Your changes couldn't be saved on this device."

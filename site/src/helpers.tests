@@ -9,6 +9,9 @@ import ./rules/geometry { Vector }
 import ./rules/nights { Night }
 import ./rules/season { Season }
 
+// On Monday, these four coins lift the lid at 4:00, and curl it into the pan three seconds later.
+pub const winner = Plan { coins: [2, 2, 2, 3] }
+
 // Monday, with these coins on the lid and nothing on the floor.
 pub fn bare(coins: List<Hour>) -> Arrangement { Arrangement(:monday, plan: Plan { coins }) }
 
@@ -61,8 +64,16 @@ pub fn store_season(tab: BrowserTab, season: Season) {
   tab.store(:local, "season", json.encode(season))
 }
 
-pub fn stack(tab: BrowserTab, hours: [Int]) {
+// These go on top of what's there, such as a night's opening coin. A test of how a lid plays should
+// name all of its coins, with `set_coins` or a plan.
+pub fn add_coins(tab: BrowserTab, hours: [Int]) {
   for hour in hours { tab.click("Add a coin at {hour} o’clock") }
+}
+
+// Leaves only these coins on the lid, and nothing on the floor.
+pub fn set_coins(tab: BrowserTab, hours: [Int]) {
+  tab.click("Clear everything")
+  add_coins(tab, hours)
 }
 
 // The points of a polyline.
@@ -90,10 +101,21 @@ pub fn bake(tab: BrowserTab) {
   tab.click("Skip to the loaf")
 }
 
-// Leaves only these coins on the lid, and nothing on the floor.
-pub fn restack(tab: BrowserTab, hours: [Int]) {
-  tab.click("Clear everything")
-  stack(tab, hours)
+// Opens a night and presses Play. `best` is a loaf that the night has already.
+pub fn on_air(
+  plan: Plan,
+  night: Night = :monday,
+  best: Loaf? = none,
+  frame_rate: Int = 4,
+  is_spoken: Bool = false,
+) -> BrowserTab {
+  var season = season_at(night, plan: plan)
+  if best is some(loaf) { season.best[night] = loaf }
+  tab = open_season(season)
+  tab.set_frame_rate(frame_rate)
+  if is_spoken { tab.click("Spoken commentary") }
+  for step in [night_tab(night.day[..3]), "Play"] { tab.click(step) }
+  tab
 }
 
 pub fn leave_morning(tab: BrowserTab) {
@@ -102,7 +124,7 @@ pub fn leave_morning(tab: BrowserTab) {
 
 // Plays these coins alone, cuts the loaf, and comes back to the kitchen.
 pub fn try_coins(tab: BrowserTab, hours: [Int]) {
-  restack(tab, hours)
+  set_coins(tab, hours)
   bake(tab)
   leave_morning(tab)
 }

@@ -1,7 +1,7 @@
 import json
 import test_tabs { BrowserTab, css, open_tab, wait }
 import ./helpers {
-  bake, leave_morning, night_tab, open_save, read_book, restack, tonight, try_coins, with_tries,
+  bake, leave_morning, night_tab, open_save, read_book, set_coins, tonight, try_coins, with_tries,
 }
 import ./rules/arrangement { Plan }
 
@@ -55,8 +55,8 @@ fn Windows.check_monday(self, check: fn(BrowserTab)) {
 test "a win and a miss that count together are both entered, whichever is saved last" {
   set_time_limit(2m)
   var windows = Windows()
-  restack(windows.first, [3, 3, 4])
-  restack(windows.second, [3, 3])
+  set_coins(windows.first, [3, 3, 4])
+  set_coins(windows.second, [3, 3])
   for tab in [windows.first, windows.second] {
     bake(tab)
     leave_morning(tab)
@@ -75,7 +75,7 @@ test "a win and a miss that count together are both entered, whichever is saved 
 test "a win outlasts a spoon that's moved in a window which hasn't heard of it" {
   set_time_limit(2m)
   var windows = Windows()
-  restack(windows.first, [2, 2, 2, 3])
+  set_coins(windows.first, [2, 2, 2, 3])
   windows.second.click("Lay out a spoon")
   bake(windows.first)
   leave_morning(windows.first)
@@ -105,7 +105,7 @@ test "whatever two windows save at once, neither undoes what the other did" {
   tabs = [windows.first, windows.second]
   for i, act in acts {
     if act != :tuesday { tabs[i].click(night_tab("Mon")) }
-    if not act.coins.is_empty() { restack(tabs[i], act.coins) }
+    if not act.coins.is_empty() { set_coins(tabs[i], act.coins) }
     for press in act.lead_up { tabs[i].click(press) }
     windows.hear(false)
   }
@@ -211,7 +211,7 @@ test "a damaged save is announced until that's dismissed, and its text is kept a
   tab.set_frame_rate(1)
   expect tonight(tab) == "Mon" and tab.count(css(".trophy[aria-label=unbaked]")) == 7
   expect tab.is_visible(unreadable)
-  restack(tab, [2, 2, 2, 3])
+  set_coins(tab, [2, 2, 2, 3])
   wait(1m)
   expect tab.texts(css(".toast > span")) == [unreadable]
   tab.click("Dismiss")

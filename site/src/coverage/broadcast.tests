@@ -1,7 +1,6 @@
 import test_tabs { BrowserTab, becomes_true, css, open_tab, wait }
 import ../helpers {
-  FakeVoice, line, night_tab, open_night, open_season, position, restack, season_at, stack,
-  stored_season, try_coins,
+  FakeVoice, line, night_tab, on_air, position, set_coins, stored_season, try_coins, winner,
 }
 import ../rules/arrangement { Plan }
 import ../rules/dough { Loaf }
@@ -11,20 +10,11 @@ import ./voices { Voice }
 
 with test_tabs
 
-// These four coins lift the lid at 4:00, and curl it into the pan three seconds later.
-fn on_air() -> BrowserTab {
-  tab = open_tab("/")
-  tab.set_frame_rate(10)
-  stack(tab, [2, 2, 2])
-  tab.click("Play")
-  tab
-}
-
 fn clock(tab: BrowserTab) -> Text { tab.texts(css(".scoreboard time"))[0] }
 
 test "the coverage goes from the rise to the rim, the roll and the replay" {
   set_time_limit(2m)
-  tab = on_air()
+  tab = on_air(winner, frame_rate: 10)
   expect clock(tab) == "0:00" and tab.texts(css(".gauge text")) == ["0%"]
   expect tab.texts(css(".trend")) == ["rising"]
   wait(12s)
@@ -53,7 +43,7 @@ test "the coverage goes from the rise to the rim, the roll and the replay" {
 }
 
 test "a pause holds the clock, and the time spent paused isn't made up" {
-  tab = on_air()
+  tab = on_air(winner, frame_rate: 10)
   wait(3s)
   tab.click("Pause")
   held = clock(tab)
@@ -65,8 +55,11 @@ test "a pause holds the clock, and the time spent paused isn't made up" {
 }
 
 test "stopping keeps the arrangement, and the next broadcast starts from the top" {
-  tab = on_air()
-  tab.click("The roll")
+  // The coins are stacked by hand, so that there's a step which Undo could take back.
+  tab = open_tab("/")
+  tab.set_frame_rate(10)
+  set_coins(tab, [2, 2, 2, 3])
+  for step in ["Play", "The roll"] { tab.click(step) }
   expect clock(tab) == "4:00"
   tab.press("ctrl+z")
   tab.click("Stop and rearrange")
@@ -76,26 +69,21 @@ test "stopping keeps the arrangement, and the next broadcast starts from the top
 }
 
 // Monday's hint wakes her a minute before the peak, which earns a rosette.
-fn on_air_with_hint() -> BrowserTab {
-  tab = open_tab("/")
-  tab.set_frame_rate(5)
-  for step in ["Hint", "Set it all up", "Play"] { tab.click(step) }
-  tab
-}
+const hint = solution(:monday).plan()
 
 fn has_won_monday(tab: BrowserTab) -> Bool {
   tab.count(css("[role=tab]:first-child .rosette")) == 1 and tab.is_enabled(night_tab("Tue"))
 }
 
 test "stopping during the replay keeps the win, and its track in the flour" {
-  tab = on_air_with_hint()
+  tab = on_air(hint, frame_rate: 5)
   for step in ["Replay", "Stop and rearrange"] { tab.click(step) }
   expect has_won_monday(tab)
   expect line(tab, ".track")[..30] == line(tab, ".chalk")[..30]
 }
 
 test "reloading during the replay keeps the win, and its track" {
-  tab = on_air_with_hint()
+  tab = on_air(hint, frame_rate: 5)
   tab.click("Replay")
   tab.reload()
   expect has_won_monday(tab)
@@ -104,7 +92,7 @@ test "reloading during the replay keeps the win, and its track" {
 }
 
 test "stopping while the lid rolls records nothing" {
-  tab = on_air_with_hint()
+  tab = on_air(hint, frame_rate: 5)
   tab.click("The roll")
   wait(1s)
   tab.click("Stop and rearrange")
@@ -113,23 +101,14 @@ test "stopping while the lid rolls records nothing" {
 }
 
 test "a worse try that's stopped during the replay doesn't cost the rosette" {
-  tab = on_air_with_hint()
-  for step in ["Replay", "Stop and rearrange", "Clear everything"] { tab.click(step) }
-  stack(tab, [3])
+  tab = on_air(hint, frame_rate: 5)
+  for step in ["Replay", "Stop and rearrange"] { tab.click(step) }
+  set_coins(tab, [3])
   for step in ["Play", "Replay"] { tab.click(step) }
   expect tab.texts(css(".figures .lit")) == ["78%"]
   expect tab.is_visible("She’s up, at 3:08. That’s 57 minutes before the peak.")
   tab.click("Stop and rearrange")
   expect has_won_monday(tab)
-}
-
-fn on_air_on_tuesday(plan: Plan, best: Loaf? = none) -> BrowserTab {
-  var season = season_at(:tuesday, plan: plan)
-  if best is some(loaf) { season.best[:tuesday] = loaf }
-  tab = open_season(season)
-  tab.set_frame_rate(4)
-  for step in [night_tab("Tue"), "Play"] { tab.click(step) }
-  tab
 }
 
 fn kept_on_tuesday(tab: BrowserTab) -> Int? { stored_season(tab).best.get(:tuesday)?.minutes_late }
@@ -145,7 +124,7 @@ test "each kind of try is saved in the very frame that announces it, unless it's
     (Plan { coins: [9] }, 5, 5),
     (Plan {}, none, 220),
   )
-  tab = on_air_on_tuesday(plan, best: before.map(minutes_late => Loaf { minutes_late }))
+  tab = on_air(plan, night: :tuesday, best: before.map(minutes_late => Loaf { minutes_late }))
   tab.click(if plan.coins.is_empty() { "The rim" } else { "The roll" })
   while tab.count(css(".baker.awake, .scorecard")) == 0 {
     expect kept_on_tuesday(tab) == before
@@ -165,7 +144,7 @@ test "however a win is watched and left, it's kept exactly if the broadcast got 
     (["Replay", "The rise"], true),
   )
   exit = each("Stop and rearrange", "reload", night_tab("Mon"))
-  tab = on_air_on_tuesday(solution(:tuesday).plan())
+  tab = on_air(solution(:tuesday).plan(), night: :tuesday)
   for step in steps + [exit] {
     match step {
       "watch" => wait(4s)
@@ -184,7 +163,7 @@ test "a try's own entry doesn't change what's said of it, until it's watched aga
   tab.set_frame_rate(4)
   try_coins(tab, [3, 3, 3])
   try_coins(tab, [3, 3])
-  restack(tab, [2, 2, 2])
+  set_coins(tab, [2, 2, 2])
   for step in ["Play", "The roll"] { tab.click(step) }
   expect becomes_true(20s, () => tab.is_visible("That hasn’t beaten try 2."))
   expect tab.count(css(".baker.awake")) == 1
@@ -198,8 +177,7 @@ test "a try's own entry doesn't change what's said of it, until it's watched aga
 
 test "the commentary allows for a try that another tab enters meanwhile" {
   set_time_limit(2m)
-  tab = on_air()
-  tab.set_frame_rate(4)
+  tab = on_air(winner)
   try_coins(open_tab("/"), [1, 4, 4])
   wait(8s)
   expect tab.is_visible("This is try 2. The best so far is try 1, 2 minutes late.")
@@ -209,11 +187,8 @@ test "the commentary allows for a try that another tab enters meanwhile" {
 }
 
 test "a lid that dies against a box lies down beside it" {
-  tab = open_tab("/")
-  tab.set_frame_rate(5)
-  tab.click("Clear everything")
-  stack(tab, [7, 9])
-  for step in ["Play", "The roll"] { tab.click(step) }
+  tab = on_air(Plan { coins: [7, 9] }, frame_rate: 5)
+  tab.click("The roll")
   expect becomes_true(20s, () => tab.count(css(".baker.awake")) == 1)
 
   // The lid is drawn with a radius of 24, and the box's corner is at (220, 500).
@@ -222,18 +197,15 @@ test "a lid that dies against a box lies down beside it" {
 
 test "a lid that falls back is seen and said to be on the bowl" {
   // On Friday there's a box just north of the bowl.
-  tab = open_night(:friday, Plan { coins: [12] })
-  tab.set_frame_rate(5)
-  for step in ["Play", "The roll"] { tab.click(step) }
+  tab = on_air(Plan { coins: [12] }, night: :friday, frame_rate: 5)
+  tab.click("The roll")
   wait(2s)
   expect position(tab, ".rim-lid").x == 500.0
   expect tab.is_visible("It tips at 3:00, but there’s no room to land. It’s back on the bowl.")
 }
 
 test "a balanced lid has no roll to jump to" {
-  tab = open_tab("/")
-  stack(tab, [9])
-  tab.click("Play")
+  tab = on_air(Plan { coins: [3, 9] })
   expect tab.texts(css(".segments button")) == ["The rise", "The rim"]
 }
 
@@ -257,8 +229,7 @@ test "the choice of sound is kept, and a spoken broadcast runs to its end"
 
 test "a broadcast ends with whatever voice this browser has" {
   set_time_limit(2m)
-  tab = on_air()
-  tab.set_frame_rate(4)
+  tab = on_air(winner)
   for step in ["Spoken commentary", "Replay"] { tab.click(step) }
 
   // Desmond's last line comes half a second in, and gets 15 at most.

@@ -1,7 +1,7 @@
-import test_tabs { BrowserTab, becomes_true, css, open_tab, wait }
+import test_tabs { becomes_true, css, open_tab, wait }
 import ../commentary/script
 import ../helpers {
-  FakeVoice, Utterance, expect_clear_speech, night_tab, open_night, read_captions,
+  FakeVoice, Utterance, expect_clear_speech, night_tab, on_air, read_captions, winner,
 }
 import ../rules/arrangement { Arrangement, Plan }
 import ../rules/book { Book }
@@ -10,18 +10,8 @@ import ./programme { Programme }
 
 with test_tabs, Voice = FakeVoice {}
 
-// These four coins lift the lid at 4:00, and curl it into the pan three seconds later.
-const winner = Plan { coins: [2, 2, 2, 3] }
-
-fn on_air(plan: Plan = winner) -> BrowserTab {
-  tab = open_night(:monday, plan)
-  tab.set_frame_rate(4)
-  for step in ["Spoken commentary", "Play"] { tab.click(step) }
-  tab
-}
-
 test "pausing, jumping, skipping, stopping and switching off each silence a line at once" {
-  tab = on_air()
+  tab = on_air(winner, is_spoken: true)
   wait(1s)
   expect Voice.heard.map(it => it.is_whole) == [true]
   tab.click(each("Pause", "Replay", "Skip to the loaf", "Stop and rearrange", "Spoken commentary"))
@@ -30,7 +20,7 @@ test "pausing, jumping, skipping, stopping and switching off each silence a line
 
 test "at 0.4 seconds a word, the memory, the try, the knock, the result, the ruling and the replay are heard" {
   set_time_limit(2m)
-  tab = on_air()
+  tab = on_air(winner, is_spoken: true)
   wait(65s)
   lines: List<Text> = [
     "It spent one whole August forgotten in the fridge, and came back to the finest rye season I ever saw.",
@@ -47,7 +37,7 @@ test "at 0.4 seconds a word, the memory, the try, the knock, the result, the rul
 const morning_ruling = "First in the book, so that’s the one to beat. One could call it a focaccia. But one would know, Marjorie. One would know."
 
 test "Desmond rules on a balanced lid in the morning, and stops when it's left" {
-  tab = on_air(plan: Plan {})
+  tab = on_air(Plan {}, is_spoken: true)
   tab.click("Skip to the loaf")
   wait(1s)
   expect tab.is_visible(morning_ruling) and Voice.heard.last()?.words == morning_ruling
@@ -70,7 +60,7 @@ test "in each kind of broadcast, only a line that falls during the roll may go u
     (Plan {}, 400ms),
   )
   Voice.per_word = per_word
-  seen = read_captions(on_air(plan: plan), css(".scorecard"))
+  seen = read_captions(on_air(plan, is_spoken: true), css(".scorecard"))
   expect_clear_speech(Voice.heard, seen)
 
   show = Programme(Arrangement(:monday, plan: plan))
@@ -86,7 +76,7 @@ test "in each kind of broadcast, only a line that falls during the roll may go u
 test "a voice that never finishes gets 15 seconds a line, and doesn't slow the roll" {
   set_time_limit(3m)
   Voice.per_word = 1h
-  tab = on_air()
+  tab = on_air(winner, is_spoken: true)
 
   // During a wait the fake's clock lags by up to a frame, so the exact limit is timed from here.
   wait(14999ms)
@@ -109,7 +99,7 @@ test "a voice that never finishes gets 15 seconds a line, and doesn't slow the r
 test "a missing voice holds nothing up" {
   set_time_limit(2m)
   Voice.per_word = 0s
-  tab = on_air()
+  tab = on_air(winner, is_spoken: true)
   tab.click("The roll")
   wait(17.5s)
   expect tab.is_visible("136 mm")
@@ -121,7 +111,7 @@ fn openings(heard: [Utterance]) -> List<(Text, Bool)> {
 }
 
 test "a line that a pause cuts off is said again, and nothing is said meanwhile" {
-  tab = on_air()
+  tab = on_air(winner, is_spoken: true)
   wait(1s)
   tab.click("Pause")
   wait(1m)
@@ -131,7 +121,7 @@ test "a line that a pause cuts off is said again, and nothing is said meanwhile"
 }
 
 test "after a jump the voices start from there, even if it's back to the same line" {
-  tab = on_air()
+  tab = on_air(winner, is_spoken: true)
   for segment in ["The rise", "Replay", "The rim"] {
     wait(1s)
     tab.click(segment)
@@ -143,7 +133,7 @@ test "after a jump the voices start from there, even if it's back to the same li
 
 test "switching off in any tab ends a wait, and switching on doesn't go back over old lines" {
   Voice.per_word = 1h
-  tab = on_air()
+  tab = on_air(winner, is_spoken: true)
   tab.click("The rim")
   wait(9s)
   open_tab("/").click("Spoken commentary")
@@ -158,7 +148,7 @@ test "switching off in any tab ends a wait, and switching on doesn't go back ove
 }
 
 test "while Desmond holds up her waking, the try doesn't count, and then it does at once" {
-  tab = on_air()
+  tab = on_air(winner, is_spoken: true)
   tab.click("The roll")
   while not Voice.heard.any(it => it.words.starts_with("She’s up")) {
     expect tab.is_disabled(night_tab("Tue"))

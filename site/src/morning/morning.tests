@@ -1,6 +1,6 @@
 import codec
 import test_tabs { BrowserTab, css, open_tab, wait }
-import ../helpers { bake, line, open_night, read_captions, stack }
+import ../helpers { bake, line, on_air, open_night, read_captions, set_coins }
 import ../rules/arrangement { Arrangement, Plan }
 import ../rules/coins
 import ../rules/forecast { has_chalk_line }
@@ -20,7 +20,7 @@ fn is_drawn_at(tab: BrowserTab, height: Int) -> Bool {
 
 test "a waking at the peak makes a tall loaf, and leads on to the next night" {
   tab = open_tab("/")
-  stack(tab, [2, 2, 2])
+  set_coins(tab, [2, 2, 2, 3])
   bake(tab)
   expect tab.is_visible("She woke at the peak")
     and tab.is_visible("She was up 4 minutes after the peak.")
@@ -32,7 +32,7 @@ test "a waking at the peak makes a tall loaf, and leads on to the next night" {
 
 test "a coin too few wakes her early" {
   tab = open_tab("/")
-  stack(tab, [2, 2])
+  set_coins(tab, [2, 2, 3])
   bake(tab)
   expect tab.is_visible("She woke early") and not tab.is_visible("On to Tuesday")
 
@@ -42,7 +42,7 @@ test "a coin too few wakes her early" {
 
 test "a miss leaves her to the van, and leaves a track to steer by" {
   tab = open_tab("/")
-  stack(tab, [12, 12, 12])
+  set_coins(tab, [3, 12, 12, 12])
   bake(tab)
   expect tab.is_visible("She woke late")
   expect scores(tab) == ["4:00", "none", "473 cm", "8:00", "4:05", "40 mm"] and is_drawn_at(tab, 40)
@@ -55,15 +55,15 @@ test "a miss leaves her to the van, and leaves a track to steer by" {
 }
 
 test "the scorecard says how near a miss came, or that the lid never left the bowl" {
-  expect scores(morning_after([3])) == ["3:20", "none", "43 cm", "8:00", "4:05", "40 mm"]
-  expect scores(morning_after([9]))
+  expect scores(morning_after([3, 3])) == ["3:20", "none", "43 cm", "8:00", "4:05", "40 mm"]
+  expect scores(morning_after([3, 9]))
     == ["3:20", "none", "never left the bowl", "8:00", "4:05", "40 mm"]
 }
 
 test "watching it all, at any frame rate, ends just as skipping does" {
   set_time_limit(3m)
   tab = open_tab("/")
-  stack(tab, [2, 2, 2])
+  set_coins(tab, [2, 2, 2, 3])
   bake(tab)
   skipped = scores(tab)
   tab.set_frame_rate(each(4, 13))
@@ -72,16 +72,16 @@ test "watching it all, at any frame rate, ends just as skipping does" {
   expect scores(tab) == skipped
 }
 
-// Monday opens with a coin at 3. With these added, the lid reaches the pan by itself.
+// On Monday, with these coins, the lid reaches the pan by itself.
 table coins_for(verdict: Verdict) -> List<Int> {
-  :early => [2, 2]
-  :peak  => [2, 2, 2]
-  :late  => [2, 2, 1, 1]
+  :early => [2, 2, 3]
+  :peak  => [2, 2, 2, 3]
+  :late  => [1, 1, 2, 2, 3]
 }
 
 fn morning_after(hours: [Int]) -> BrowserTab {
   tab = open_tab("/", browser: hours.map(hour => "{hour}").join("-"))
-  stack(tab, hours)
+  set_coins(tab, hours)
   bake(tab)
   tab
 }
@@ -161,20 +161,19 @@ test "a win is praised, and only one within a minute is told of its rosette" {
 }
 
 test "after a silent pan, the advice is about the lid and not the timing" {
-  expect words(morning_after([12, 12, 12]))[..3] == [
+  expect words(morning_after([3, 12, 12, 12]))[..3] == [
     "She woke late",
     "She was up 235 minutes after the peak.",
     "The lid missed the pan. Its track is still in the flour, to steer by.",
   ]
-  expect words(morning_after([9]))[2] == "The lid never fell. Make one side of it heavier."
+  expect words(morning_after([3, 9]))[2] == "The lid never fell. Make one side of it heavier."
 }
 
 test "a lid with no room to land is broadcast as a miss, and the advice says why" {
   set_time_limit(2m)
   plan = Plan { coins: [3], pieces: [Piece { utensil: :board, x: 185, y: 250, angle: 90 }] }
-  tab = open_night(:monday, plan)
-  tab.set_frame_rate(5)
-  for step in ["Play", "The roll"] { tab.click(step) }
+  tab = on_air(plan, frame_rate: 5)
+  tab.click("The roll")
   wait(4s)
   expect tab.is_visible("Eight o’clock, and it’s the removal van that wakes her.")
   wait(12s)

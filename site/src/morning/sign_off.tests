@@ -1,7 +1,7 @@
 import test_tabs { css, open_tab, wait }
 import ../coverage/voices { Voice }
 import ../helpers {
-  FakeVoice, bake, expect_clear_speech, open_season, read_captions, restack, tonight, try_coins,
+  FakeVoice, bake, expect_clear_speech, open_season, read_captions, set_coins, tonight, try_coins,
   with_loaves,
 }
 
@@ -40,7 +40,7 @@ test "the standings count each night's tries, and name the nights that only Desm
   set_time_limit(2m)
   (first, tab) = (open_tab("/"), open_tab("/"))
   try_coins(first, [2, 2, 3])
-  restack(tab, [1, 4, 4])
+  set_coins(tab, [1, 4, 4])
   bake(tab)
   for night in Night.all[1..] {
     for step in ["On to {night.day}", "Hint", "Set it all up"] { tab.click(step) }

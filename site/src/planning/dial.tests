@@ -1,5 +1,5 @@
 import test_tabs { BrowserTab, css, open_tab }
-import ../helpers { bake, line, open_night, open_season, season_at, stack }
+import ../helpers { add_coins, bake, line, open_night, open_season, season_at, set_coins }
 import ../rules/arrangement { Plan }
 import ../rules/nights { Night }
 import ../rules/pieces { Piece }
@@ -10,7 +10,7 @@ test "coins set the time of the lift, and the chart shows when she could wake" {
   tab = open_tab("/")
   expect tab.texts(css(".figures dd")) == ["3:00", "4:05"]
   expect tab.has_text(css(".advice"), "Too soon")
-  stack(tab, [3, 12])
+  set_coins(tab, [3, 3, 12])
   expect tab.texts(css(".figures dd")) == ["3:40", "4:05"]
   expect tab.has_text(css(".advice"), "A gentle knock")
   expect tab.attribute(css(".span"), "d") == "M220 46H256"
@@ -22,7 +22,7 @@ fn advice_up_to(tab: BrowserTab, count: Int) -> List<Text> {
   var said = List<Text>()
   for _ in 0..count {
     said += tab.texts(css(".advice"))
-    stack(tab, [2])
+    add_coins(tab, [2])
   }
 
   said
@@ -65,7 +65,7 @@ test "a gentle knock that's outside the figures loses, and the forecast doesn't 
 
 test "the dial shows the stacks, and which way they topple the lid" {
   tab = open_tab("/")
-  stack(tab, [3, 12])
+  set_coins(tab, [3, 3, 12])
   expect tab.texts(css(".stacked")) == ["×2", "×1"]
   expect tab.has_text(css(".topple"), "toward 2 o’clock")
   expect tab.attribute(css(".lean"), "transform") == "rotate(-27)"
@@ -76,15 +76,15 @@ test "more coins bend the chalk line, and a balanced lid has none" {
 
   // After 334 units on a circle of radius 2000 it has drifted 28 south, and on one of 500, 107.
   expect (line(tab, ".chalk")[89].y - 278.0).abs() < 2.0
-  stack(tab, [3, 3, 3])
+  add_coins(tab, [3, 3, 3])
   expect (line(tab, ".chalk")[89].y - 357.0).abs() < 2.0
-  stack(tab, [9, 9, 9, 9])
+  add_coins(tab, [9, 9, 9, 9])
   expect line(tab, ".chalk").is_empty() and tab.has_text(css(".topple"), "won’t topple")
 }
 
 test "the coins run out at twelve" {
   tab = open_tab("/")
-  stack(tab, [5; 11])
+  add_coins(tab, [5; 11])
   expect tab.is_visible("12 of 12") and tab.is_disabled("Add a coin at 1 o’clock")
   tab.click("Take a coin from 3 o’clock")
   expect tab.texts(css(".stacked")) == ["×11"] and not tab.is_disabled("Add a coin at 1 o’clock")

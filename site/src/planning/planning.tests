@@ -1,5 +1,5 @@
 import test_tabs { BrowserTab, css }
-import ../helpers { line, open_night, point_to, stack }
+import ../helpers { add_coins, line, open_night, point_to }
 import ../rules/arrangement { Arrangement, Plan }
 import ../rules/geometry { Vector }
 import ../rules/kitchen
@@ -55,7 +55,7 @@ test "whichever way the lid leans, the dial, the floor and the drawer agree with
   tab = open_night(night, Plan { pieces })
   expect_true_preview(tab, Arrangement(night, plan: Plan { pieces }))
   for hour in coins.hours {
-    stack(tab, [hour])
+    add_coins(tab, [hour])
     expect_true_preview(tab, Arrangement(night, plan: Plan { coins: [hour], pieces }))
     tab.click("Undo")
   }

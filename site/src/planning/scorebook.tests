@@ -1,7 +1,7 @@
 import test_tabs { BrowserTab, css, in_row, open_tab, wait }
 import ../helpers {
-  bake, bare, is_uncovered, leave_morning, line, night_tab, open_save, open_season, read_book,
-  restack, stack, store_season, stored_season, tonight, try_coins, with_tries,
+  add_coins, bake, bare, is_uncovered, leave_morning, line, night_tab, open_save, open_season,
+  read_book, set_coins, store_season, stored_season, tonight, try_coins, with_tries,
 }
 import ../pictures/svg { points }
 import ../rules/arrangement { Plan }
@@ -43,7 +43,7 @@ test "a tie, another look and a stop leave the best alone, and a reload keeps a 
   try_coins(tab, [2, 2, 2, 2])
   expect has_track_of(tab, [2, 2, 2, 2])
   try_coins(tab, [4, 3, 3])
-  restack(tab, [2, 2, 2, 3])
+  set_coins(tab, [2, 2, 2, 3])
   for step in ["Play", "The roll"] { tab.click(step) }
   wait(1s)
   tab.click("Stop and rearrange")
@@ -77,7 +77,7 @@ const lone_coins = hours.map(hour => Plan { coins: [hour] })
 test "Watch leaves the arrangement alone, and setting an entry up is one step of Undo" {
   set_time_limit(2m)
   tab = open_monday(three_wins)
-  restack(tab, [6])
+  set_coins(tab, [6])
   for step in ["Scorebook", in_row("Try 1", "Watch"), "Skip to the loaf"] { tab.click(step) }
   expect tab.texts(css(".scorecard dd")) == ["3:40", "25%", "4:10", "4:05", "135 mm"]
   leave_morning(tab)
@@ -97,7 +97,7 @@ test "a chosen track stays in the flour, until an old try is played or a new one
   for step in ["Scorebook", "Try 2"] { tab.click(step) }
   expect tab.texts(css(".scorebook [aria-pressed=true]")) == ["Try 2"]
   tab.click("Scorebook")
-  stack(tab, [3, 4])
+  set_coins(tab, [3, 3, 4])
   expect has_track_of(tab, [2, 2, 2, 2])
   tab.reload()
   expect tonight(tab) == "Tue" and line(tab, ".track").is_empty()
@@ -161,7 +161,7 @@ test "a try that was pushed out is entered afresh, and a phone reaches every ent
 test "on a laptop, a full book leaves the kitchen its size and Play in sight" {
   set_time_limit(2m)
   tab = open_full_book(1366, 768)
-  stack(tab, [3, 3])
+  add_coins(tab, [3, 3])
   for step in ["Lay out a spoon", "Scorebook", "Try 1"] {
     tab.click(step)
     (kitchen, play) = (tab.bounding_box(css(".screen")), tab.bounding_box("Play"))
@@ -175,9 +175,9 @@ test "on a laptop, a full book leaves the kitchen its size and Play in sight" {
 test "two tabs share the book, even when both are on air at once" {
   set_time_limit(2m)
   (first, second) = (open_tab("/"), open_tab("/"))
-  stack(first, [2, 2])
+  set_coins(first, [2, 2, 3])
   first.click("Play")
-  restack(second, [1, 4, 4])
+  set_coins(second, [1, 4, 4])
   second.click("Play")
   for tab in [first, second] {
     tab.click("Skip to the loaf")
@@ -185,7 +185,7 @@ test "two tabs share the book, even when both are on air at once" {
   }
 
   // Now they both play the same arrangement.
-  restack(first, [3, 3])
+  set_coins(first, [3, 3])
   for step in ["Play", "Skip to the loaf", "Try again"] {
     for tab in [first, second] { tab.click(step) }
   }
@@ -271,7 +271,7 @@ test "rubbing out asks first, is saved, and makes a miss a new try again" {
     ]
   }
 
-  stack(tab, [3, 3])
+  set_coins(tab, [3, 3])
   tab.set_frame_rate(4)
   tab.click("Play")
   wait(7500ms)
@@ -283,7 +283,7 @@ test "rubbing out asks first, is saved, and makes a miss a new try again" {
 test "rubbing out leaves the chosen try, the arrangement and its Undo alone" {
   set_time_limit(2m)
   tab = open_monday(three_wins[..2] + [Plan { coins: [2, 2, 2] }])
-  restack(tab, [6])
+  set_coins(tab, [6])
   for step in ["Scorebook", "Try 1"] { tab.click(step) }
   rub_out(tab, "Rub out 1 miss?")
   expect names(tab) == ["Try 2", "Try 1"] and has_track_of(tab, [3, 3, 4])
@@ -387,7 +387,7 @@ test "tries that are entered while two tabs are asking aren't rubbed out" {
 test "watching the morning's try again doesn't bring it back, once another tab has rubbed it out" {
   set_time_limit(2m)
   (watching, rubbing) = (open_monday(three_wins[..1]), open_tab("/"))
-  restack(watching, [3, 3])
+  set_coins(watching, [3, 3])
   bake(watching)
   for step in [night_tab("Mon"), "Scorebook"] { rubbing.click(step) }
   rub_out(rubbing, "Rub out 1 miss?")
