@@ -101,6 +101,11 @@ pub fn bake(tab: BrowserTab) {
   tab.click("Skip to the loaf")
 }
 
+pub fn win_monday(tab: BrowserTab) {
+  set_coins(tab, [2, 2, 2, 3])
+  bake(tab)
+}
+
 // Opens a night and presses Play. `best` is a loaf that the night has already.
 pub fn on_air(
   plan: Plan,

@@ -1,11 +1,26 @@
 import json
 import test_tabs { BrowserTab, css, open_tab, wait }
 import ./helpers {
-  bake, leave_morning, night_tab, open_save, read_book, set_coins, tonight, try_coins, with_tries,
+  add_coins, bake, leave_morning, night_tab, open_save, read_book, set_coins, tonight, try_coins,
+  win_monday, with_tries,
 }
 import ./rules/arrangement { Plan }
 
 with test_tabs
+
+test "each night's arrangement outlasts a reload, and Undo stays within the night" {
+  tab = open_tab("/")
+  win_monday(tab)
+  tab.click("On to Tuesday")
+  expect tab.is_disabled("Undo")
+  tab.click("Lay out a spoon")
+  add_coins(tab, [6, 6])
+  tab.click("Undo")
+  tab.reload()
+  expect tab.is_visible("2 of 12") and tab.count(css(".piece")) == 1
+  tab.click(night_tab("Mon"))
+  expect tab.is_visible("4 of 12") and tab.count(css(".piece")) == 0
+}
 
 // Two windows that only hear of each other's saves when the test says so. Each is in a browser of
 // its own, and `agreed` is what both had stored when they last heard.
@@ -167,6 +182,18 @@ test "a tab that missed the news of a try still enters the next one after it" {
   expect read_book(windows.second).map(line => Text(line.cut(',').0)) == ["Try 2", "Try 1"]
 }
 
+test "the week can be played on when nothing can be saved" {
+  tab = open_tab("/")
+  tab.set_storage_full(true)
+  win_monday(tab)
+  expect not tab.is_disabled(night_tab("Tue"))
+  tab.click("On to Tuesday")
+  expect tonight(tab) == "Tue"
+  add_coins(tab, [6, 6])
+  tab.click("Undo")
+  expect tab.is_visible("2 of 12")
+}
+
 test "a season whose storage fills up goes on from its unsaved tries, and saves them when it can" {
   set_time_limit(2m)
   tab = open_tab("/")
@@ -206,11 +233,11 @@ const unreadable = "The saved season couldn’t be read, so what you had played 
 
 test "a damaged save is announced until that's dismissed, and its text is kept aside" {
   set_time_limit(2m)
-  damaged = monday_won[..monday_won.size - 5]
+  damaged: Text = each(monday_won[..monday_won.size - 5], "crumbs")
   tab = open_save(damaged)
   tab.set_frame_rate(1)
   expect tonight(tab) == "Mon" and tab.count(css(".trophy[aria-label=unbaked]")) == 7
-  expect tab.is_visible(unreadable)
+  expect tab.is_visible(unreadable) and tab.is_visible("1 of 12")
   set_coins(tab, [2, 2, 2, 3])
   wait(1m)
   expect tab.texts(css(".toast > span")) == [unreadable]

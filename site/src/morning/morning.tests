@@ -1,6 +1,6 @@
 import codec
 import test_tabs { BrowserTab, css, open_tab, wait }
-import ../helpers { bake, line, on_air, open_night, read_captions, set_coins }
+import ../helpers { bake, line, on_air, open_night, read_captions, set_coins, win_monday }
 import ../rules/arrangement { Arrangement, Plan }
 import ../rules/coins
 import ../rules/forecast { has_chalk_line }
@@ -20,8 +20,7 @@ fn is_drawn_at(tab: BrowserTab, height: Int) -> Bool {
 
 test "a waking at the peak makes a tall loaf, and leads on to the next night" {
   tab = open_tab("/")
-  set_coins(tab, [2, 2, 2, 3])
-  bake(tab)
+  win_monday(tab)
   expect tab.is_visible("She woke at the peak")
     and tab.is_visible("She was up 4 minutes after the peak.")
   expect scores(tab) == ["4:00", "76%", "4:09", "4:05", "136 mm"] and is_drawn_at(tab, 136)
@@ -63,8 +62,7 @@ test "the scorecard says how near a miss came, or that the lid never left the bo
 test "watching it all, at any frame rate, ends just as skipping does" {
   set_time_limit(3m)
   tab = open_tab("/")
-  set_coins(tab, [2, 2, 2, 3])
-  bake(tab)
+  win_monday(tab)
   skipped = scores(tab)
   tab.set_frame_rate(each(4, 13))
   tab.click("Watch it again")
