@@ -190,6 +190,16 @@ pub fn read_captions(tab: BrowserTab, target: Str) -> List<Captions> {
   seen
 }
 
+// Plays what's laid out, and returns all that's said from this segment until the morning.
+pub fn said_from(tab: BrowserTab, segment: Str) -> List<Text> {
+  tab.set_frame_rate(4)
+  for step in ["Play", segment] { tab.click(step) }
+  read_captions(tab, css(".scorecard")).flat_map(it => it.lines)
+}
+
+// The figures on the morning's scorecard.
+pub fn scores(tab: BrowserTab) -> List<Text> { tab.texts(css(".scorecard dd")) }
+
 // Each line that was heard was spoken whole and alone, with its caption showing throughout.
 pub fn expect_clear_speech(heard: [Utterance], seen: [Captions]) {
   expect heard.filter(it => not it.is_whole) == []

@@ -170,6 +170,36 @@ test "an older page's save opens whole in both windows, and its count of tries g
   })
 }
 
+test "slips that the season lacks are copied in, and one that can't be read is passed over" {
+  set_time_limit(2m)
+  tab = open_save(`{"best":[],"plans":[],"books":[],"copied":[]}`)
+  for (key, text) in [
+    (
+      "season/a",
+      `{"id":"a","night":"monday","tries":0,"deed":{"enter":{"coins":[3,3,4],"pieces":[]}}}`,
+    ),
+    (
+      "season/monday",
+      `{"id":"m","night":"monday","tries":1,"deed":{"arrange":{"coins":[6,6],"pieces":[]}}}`,
+    ),
+    ("season/b", "crumbs"),
+  ] {
+    tab.store(:local, key, text)
+  }
+
+  tab.reload()
+  expect tonight(tab) == "Tue" and tab.count(css(".toast, #notices")) == 0
+  tab.click(night_tab("Mon"))
+  expect tab.texts(css(".stacked")) == ["×2"] and tab.is_visible("Take a coin from 6 o’clock")
+  win = "Try 1, Best, Your own best, 3, 25%, 4:10, 5 minutes late, 135 mm"
+  expect read_book(tab) == [win]
+
+  try_coins(tab, [3, 3])
+  tab.reload()
+  tab.click(night_tab("Mon"))
+  expect read_book(tab) == ["Try 2, 2, none, 8:00, 235 minutes late, 40 mm, Missed by 43 cm", win]
+}
+
 test "a tab that missed the news of a try still enters the next one after it" {
   set_time_limit(2m)
   var windows = Windows()
@@ -256,6 +286,23 @@ test "a save that's damaged after this page has won is announced too, though the
   expect tab.is_visible(unreadable)
   tab.reload()
   expect tab.is_visible(unreadable) and tonight(tab) == "Tue"
+}
+
+test "a damaged season comes back from its slips, with a miss that was rubbed out and played again" {
+  set_time_limit(2m)
+  tab = open_tab("/")
+  try_coins(tab, [3, 3, 4])
+  try_coins(tab, [3, 3, 3])
+  for step in ["Scorebook", "Rub out misses", "Rub out", "Scorebook"] { tab.click(step) }
+  try_coins(tab, [3, 3, 3])
+  tab.store(:local, "season", "crumbs")
+  tab.reload()
+  expect tab.is_visible(unreadable)
+  tab.click(night_tab("Mon"))
+  expect read_book(tab) == [
+    "Try 3, 3, none, 8:00, 235 minutes late, 40 mm, Missed by 118 cm",
+    "Try 1, Best, Your own best, 3, 25%, 4:10, 5 minutes late, 135 mm",
+  ]
 }
 
 type Damage = intact | missing | cut(u16) | overwrite(u16, u8)

@@ -1,6 +1,6 @@
 import codec
 import test_tabs { BrowserTab, css, open_tab, wait }
-import ../helpers { bake, line, on_air, open_night, read_captions, set_coins, win_monday }
+import ../helpers { bake, line, on_air, open_night, said_from, scores, set_coins, win_monday }
 import ../rules/arrangement { Arrangement, Plan }
 import ../rules/coins
 import ../rules/forecast { has_chalk_line }
@@ -10,8 +10,6 @@ import ../rules/nights { Night }
 import ../rules/pieces { Angle, Piece }
 
 with test_tabs
-
-fn scores(tab: BrowserTab) -> List<Text> { tab.texts(css(".scorecard dd")) }
 
 fn is_drawn_at(tab: BrowserTab, height: Int) -> Bool {
   tab.attribute(css(".loaf .crust"), "d")?.starts_with("M0 -{height}C") == true
@@ -178,18 +176,11 @@ test "a lid with no room to land is broadcast as a miss, and the advice says why
   expect words(tab)[2] == "The lid had no room to land. Topple it toward open floor."
 }
 
-// All that's said from the topple until the morning.
-fn said_of_roll(tab: BrowserTab) -> List<Text> {
-  tab.set_frame_rate(4)
-  for step in ["Play", "The roll"] { tab.click(step) }
-  read_captions(tab, "Try again").flat_map(it => it.lines)
-}
-
 test "a wedged lid is called wedged, and the advice is to give it room" {
   set_time_limit(2m)
   tab = open_night(:wednesday, Plan { coins: [9] })
   expect tab.is_visible("The lid is wedged where it lands, and can’t roll.")
-  said = said_of_roll(tab)
+  said = said_from(tab, "The roll")
   expect said.has("It tips at 3:00, but it’s wedged where it lands.")
   expect said.has("There’s the tip, and there it stays, wedged. You must give a lid room to roll.")
   expect not said.any(it => it.contains("it’s away") or it.contains("wanting the pan"))
@@ -201,7 +192,7 @@ test "a wedged lid is called wedged, and the advice is to give it room" {
 test "a lid that rolls and misses is away, wants the pan, and leaves a track to steer by" {
   set_time_limit(2m)
   tab = open_night(:monday, Plan { coins: [3, 3] })
-  said = said_of_roll(tab)
+  said = said_from(tab, "The roll")
   expect said.has("And it’s away, at 3:20.") and said.any(it => it.contains("wanting the pan"))
   expect words(tab)[2] == "The lid missed the pan. Its track is still in the flour, to steer by."
 }

@@ -1,5 +1,5 @@
 import test_tabs { BrowserTab, css, open_tab }
-import ../helpers { add_coins, bake, line, open_night, open_season, season_at, set_coins }
+import ../helpers { add_coins, bake, line, open_night, open_season, scores, season_at, set_coins }
 import ../rules/arrangement { Plan }
 import ../rules/nights { Night }
 import ../rules/pieces { Piece }
@@ -60,7 +60,7 @@ test "a gentle knock that's outside the figures loses, and the forecast doesn't 
   expect tab.screen().words().list().filter(word => word.has('%')) == ["16%", "57%"]
   bake(tab)
   expect tab.is_visible("She woke early")
-  expect tab.texts(css(".scorecard dd")) == ["3:40", "60%", "3:56", "4:05", "100 mm"]
+  expect scores(tab) == ["3:40", "60%", "3:56", "4:05", "100 mm"]
 }
 
 test "the dial shows the stacks, and which way they topple the lid" {

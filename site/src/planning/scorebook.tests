@@ -1,7 +1,7 @@
 import test_tabs { BrowserTab, css, in_row, open_tab, wait }
 import ../helpers {
   add_coins, bake, bare, is_uncovered, leave_morning, line, night_tab, open_save, open_season,
-  read_book, set_coins, store_season, stored_season, tonight, try_coins, with_tries,
+  read_book, scores, set_coins, store_season, stored_season, tonight, try_coins, with_tries,
 }
 import ../pictures/svg { points }
 import ../rules/arrangement { Plan }
@@ -79,7 +79,7 @@ test "Watch leaves the arrangement alone, and setting an entry up is one step of
   tab = open_monday(three_wins)
   set_coins(tab, [6])
   for step in ["Scorebook", in_row("Try 1", "Watch"), "Skip to the loaf"] { tab.click(step) }
-  expect tab.texts(css(".scorecard dd")) == ["3:40", "25%", "4:10", "4:05", "135 mm"]
+  expect scores(tab) == ["3:40", "25%", "4:10", "4:05", "135 mm"]
   leave_morning(tab)
   expect tab.is_visible("1 of 12") and tab.is_visible("Take a coin from 6 o’clock")
   expect read_book(tab).size == 3
