@@ -2,9 +2,8 @@
 import ../coverage/programme { Programme }
 import ../rules/book { Book }
 import ../rules/coins
-import ../rules/dough { Loaf, clock_text }
+import ../rules/dough { Knock, Loaf, Verdict, clock_text }
 import ../rules/entry { Entry }
-import ../rules/forecast { is_wedged }
 import ../rules/roll { name_of, seconds_of }
 import ./phrases
 
@@ -28,8 +27,8 @@ fn pick(lines: [Text], programme: Programme, salt: Size = 0) -> Text {
 // The whole commentary, in the order it's spoken. `book` is the night's scorebook before this try.
 pub fn write(programme: Programme, book: Book) -> List<Cue> {
   opening = build_up(programme, book)
-  if not programme.topples() { return opening + stalemate(programme) }
-  opening + play_by_play(programme) + aftermath(programme, book) + analysis(programme)
+  account = account_of(programme) else return opening + stalemate(programme)
+  opening + play_by_play(programme, account) + aftermath(programme, account, book)
 }
 
 // Which cue the voices go on to, once they've finished one. The roll won't wait for them, so a call
@@ -104,18 +103,59 @@ fn stalemate(programme: Programme) -> List<Cue> {
   ]
 }
 
-fn play_by_play(programme: Programme) -> List<Cue> {
-  start = programme.start_of(:roll)
-  time = clock_text(programme.lift_time())
-  opening = if programme.roll.fell_back {
-    "It tips at {time}, but there’s no room to land. It’s back on the bowl."
-  } else if is_wedged(programme.roll) {
-    "It tips at {time}, but it’s wedged where it lands."
-  } else {
-    "And it’s away, at {time}."
-  }
+// What's said of a lid that topples, at each of four moments.
+data Account { tipping: Text, stopping: Text, waking: Text, replay: Text }
 
-  var cues: List<Cue> = [cue(start, :marjorie, opening)]
+// A balanced lid has none, since its broadcast ends on the rim.
+fn account_of(programme: Programme) -> Account? {
+  time = clock_text(programme.lift_time())
+  away = "And it’s away, at {time}."
+  silence = "No. It’s lying down. Not a whisper from the pan."
+  van = "Eight o’clock, and it’s the removal van that wakes her."
+  match programme.fate {
+    :balanced => none
+    :fell_back(obstacle) => Account {
+      tipping: "It tips at {time}, but there’s no room to land. It’s back on the bowl.",
+      stopping: "No knock, then. It never left the bowl.",
+      waking: van,
+      replay: "There’s the tip, straight into the {name_of(obstacle)}, and back it goes. You must give a lid somewhere to land.",
+    }
+    :wedged => Account {
+      tipping: "It tips at {time}, but it’s wedged where it lands.",
+      stopping: silence,
+      waking: van,
+      replay: "There’s the tip, and there it stays, wedged. You must give a lid room to roll.",
+    }
+    :missed => Account {
+      tipping: away,
+      stopping: silence,
+      waking: van,
+      replay: "This is as near as it came. You can see it wanting the pan. Wanting isn’t enough at this level.",
+    }
+    :knocked(knock) => Account {
+      tipping: away,
+      stopping: knock_remark(knock),
+      waking: "She’s up, at {clock_text(programme.wake_time())}. That’s {timing(programme.loaf())}.",
+      replay: analysis(programme.loaf().verdict()),
+    }
+  }
+}
+
+table knock_remark(knock: Knock) -> Str {
+  10..=30 => "The merest kiss. That will take a while to sink in."
+  31..=70 => "A polite knock. She’ll come round in her own time."
+  else    => "Oh, that’s a proper clang. She won’t lie there long."
+}
+
+table analysis(verdict: Verdict) -> Str {
+  :early => "Nothing wrong with the line, as you see. It has simply arrived before the bread."
+  :peak  => "Watch it again. Head still, rim through the line. I’d put that beside anything from the rye seasons."
+  :late  => "A handsome route, and all the while the dough was going over behind it. Cruel game."
+}
+
+fn play_by_play(programme: Programme, account: Account) -> List<Cue> {
+  start = programme.start_of(:roll)
+  var cues: List<Cue> = [cue(start, :marjorie, account.tipping)]
   for i, clatter in programme.roll.clatters {
     at = start + seconds_of(clatter.tick)
     is_final = clatter.struck is :fixture(:pan | :cat)
@@ -126,13 +166,6 @@ fn play_by_play(programme: Programme) -> List<Cue> {
   }
 
   cues
-}
-
-table knock_remark(knock: Int?) -> Str {
-  none          => "No. It’s lying down. Not a whisper from the pan."
-  some(0..=30)  => "The merest kiss. That will take a while to sink in."
-  some(31..=70) => "A polite knock. She’ll come round in her own time."
-  else          => "Oh, that’s a proper clang. She won’t lie there long."
 }
 
 pub fn timing(loaf: Loaf) -> Text {
@@ -147,37 +180,12 @@ pub fn lateness(loaf: Loaf) -> Text {
   if loaf.minutes_late < 0 { "{minutes} early" } else { "{minutes} late" }
 }
 
-fn aftermath(programme: Programme, book: Book) -> List<Cue> {
+fn aftermath(programme: Programme, account: Account, book: Book) -> List<Cue> {
   landed = programme.start_of(:roll) + programme.roll.seconds()
-  remark = if programme.roll.fell_back {
-    "No knock, then. It never left the bowl."
-  } else {
-    knock_remark(programme.roll.knock)
-  }
-
-  waking = if programme.roll.knock is none {
-    "Eight o’clock, and it’s the removal van that wakes her."
-  } else {
-    "She’s up, at {clock_text(programme.wake_time())}. That’s {timing(programme.loaf())}."
-  }
-
   [
-    cue(landed + 0.8, :desmond, remark),
-    cue(programme.waking(), :marjorie, waking),
+    cue(landed + 0.8, :desmond, account.stopping),
+    cue(programme.waking(), :marjorie, account.waking),
     cue(programme.waking() + 2.0, :desmond, ruling(programme, book)),
+    cue(programme.start_of(:replay) + 0.5, :desmond, account.replay),
   ]
-}
-
-fn analysis(programme: Programme) -> List<Cue> {
-  words = match programme.loaf().verdict() {
-    _ if programme.roll.obstacle() is some(struck) => "There’s the tip, straight into the {name_of(struck)}, and back it goes. You must give a lid somewhere to land."
-    _ if is_wedged(programme.roll) =>
-      "There’s the tip, and there it stays, wedged. You must give a lid room to roll."
-    _ if programme.roll.knock is none => "This is as near as it came. You can see it wanting the pan. Wanting isn’t enough at this level."
-    :early => "Nothing wrong with the line, as you see. It has simply arrived before the bread."
-    :peak => "Watch it again. Head still, rim through the line. I’d put that beside anything from the rye seasons."
-    :late => "A handsome route, and all the while the dough was going over behind it. Cruel game."
-  }
-
-  [cue(programme.start_of(:replay) + 0.5, :desmond, words)]
 }

@@ -1,5 +1,6 @@
 import ../helpers { bare }
 import ../rules/arrangement { Arrangement, Plan }
+import ../rules/forecast { has_chalk_line }
 import ../rules/kitchen
 import ../rules/nights { Night }
 import ../rules/pieces { Piece }
@@ -19,7 +20,7 @@ test "the rim cam sends the lid off exactly when it ends up on the floor, as Mar
     programme = Programme(Arrangement(night, plan: Plan { coins: [hour, other] }))
     is_off = programme.roll.rest is some(rest) and rest.distance_to(kitchen.on(night).bowl) > 40.0
     expect write(programme, Book()).any(it => it.words.contains("it’s away"))
-      == (is_off and not is_wedged(programme.roll))
+      == (is_off and has_chalk_line(programme.roll))
     expect programme.tipped(programme.length()) == if is_off { 1.0 } else { 0.0 }
     expect programme.tipped(programme.start_of(:rim)) == 0.0
   }

@@ -3,6 +3,7 @@
 import ../rules/arrangement { Arrangement }
 import ../rules/coins
 import ../rules/dough { Loaf }
+import ../rules/fate { Fate, fate_of }
 import ../rules/geometry { Vector }
 import ../rules/kitchen
 import ../rules/roll { Roll }
@@ -23,13 +24,20 @@ const awake_seconds = 4.5
 const replay_speed = 0.25
 const replay_lead_in = 1.3
 
-pub type Programme { pub readonly arrangement: Arrangement, pub readonly roll: Roll }
+pub type Programme {
+  pub readonly arrangement: Arrangement,
+  pub readonly roll: Roll,
+  pub readonly fate: Fate,
+}
 
 pub fn Programme.new(arrangement: Arrangement) -> Programme {
   claim identical(result.arrangement, arrangement)
   claim identical(result.roll, roll.run(arrangement))
+  claim result.fate == fate_of(result.roll)
 
-  Programme { arrangement, roll: roll.run(arrangement) }
+  rolled = roll.run(arrangement)
+  fate = fate_of(rolled)
+  Programme { arrangement, roll: rolled, fate }
 }
 
 pub fn Programme.loaf(self) -> Loaf {
@@ -41,7 +49,7 @@ pub fn Programme.loaf(self) -> Loaf {
 
 pub fn Programme.lift_time(self) -> Int { coins.lift_time(@arrangement.coins.size) }
 pub fn Programme.wake_time(self) -> Int { dough.wake_time(@arrangement.coins.size, @roll.knock) }
-pub fn Programme.topples(self) -> Bool { not @roll.poses.is_empty() }
+pub fn Programme.topples(self) -> Bool { @fate is not :balanced }
 
 pub fn Programme.length_of(self, segment: Segment) -> F64 {
   match segment {
@@ -70,11 +78,13 @@ pub fn Programme.progress(self, segment: Segment, seconds: F64) -> F64 {
 
 // How far the lid has slid off the bowl, from 0 to 1. It goes in the last second before the roll.
 pub fn Programme.tipped(self, seconds: F64) -> F64 {
-  if not @topples() { return 0.0 }
   rolled = seconds - @start_of(:roll)
-
-  // One that has no room to land gets halfway, and slides back.
-  if @roll.fell_back { 0.5 * max(0.0, 1.0 - rolled.abs()) } else { (1.0 + rolled).clamp(0.0, 1.0) }
+  match @fate {
+    :balanced => 0.0
+    // It gets halfway, and slides back.
+    :fell_back(_) => 0.5 * max(0.0, 1.0 - rolled.abs())
+    :wedged | :missed | :knocked(_) => (1.0 + rolled).clamp(0.0, 1.0)
+  }
 }
 
 // Whether going on from one time to another would take the pictures past what's being said. None of

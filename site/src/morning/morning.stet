@@ -7,9 +7,8 @@ import ../coverage/programme { Programme }
 import ../coverage/voices
 import ../pictures/rise_chart { RiseChart }
 import ../rules/book { Book }
-import ../rules/dough { Verdict, clock_text }
+import ../rules/dough { Loaf, Verdict, clock_text }
 import ../rules/ending { ending_of }
-import ../rules/forecast { is_wedged }
 import ./breakfast { Breakfast }
 
 table headline(verdict: Verdict) -> Str {
@@ -19,23 +18,20 @@ table headline(verdict: Verdict) -> Str {
 }
 
 fn advice(programme: Programme) -> Str {
-  if not programme.topples() { return "The lid never fell. Make one side of it heavier." }
-  if programme.roll.fell_back {
-    return "The lid had no room to land. Topple it toward open floor."
+  match programme.fate {
+    :balanced => "The lid never fell. Make one side of it heavier."
+    :fell_back(_) => "The lid had no room to land. Topple it toward open floor."
+    :wedged => "The lid was wedged where it landed. Give it room to roll."
+    :missed => "The lid missed the pan. Its track is still in the flour, to steer by."
+    :knocked(_) => advice_on_timing(programme.loaf())
   }
+}
 
-  if is_wedged(programme.roll) {
-    return "The lid was wedged where it landed. Give it room to roll."
-  }
-
-  if programme.roll.knock is none {
-    return "The lid missed the pan. Its track is still in the flour, to steer by."
-  }
-
-  match programme.loaf().verdict() {
+fn advice_on_timing(loaf: Loaf) -> Str {
+  match loaf.verdict() {
     :early => "Add a coin, or slow the lid for a softer knock."
     :late => "Take a coin off, or reach the pan with more speed."
-    :peak if programme.loaf().has_rosette() => "Within a minute, and that earns a rosette."
+    :peak if loaf.has_rosette() => "Within a minute, and that earns a rosette."
     :peak => "Anything within 8 minutes wins the night. Within one earns a rosette."
   }
 }

@@ -1,6 +1,6 @@
 // The lid from above, with a button at each mark for stacking coins.
 import ../rules/coins { Hour, hours, max_coins, stack_at }
-import ../rules/forecast
+import ../rules/fate { fate_of }
 import ../rules/geometry { Vector }
 import ../rules/roll { name_of }
 import ./hand
@@ -28,16 +28,18 @@ pub view Dial() {
     }
   </div>
   <p class="topple" role="status">
-    match coins.topples_toward(@stacked) {
-      _ if hand.preview_roll.obstacle() is some(struck) => {
-        article = if struck == :fixture(:box) { "A" } else { "The" }
-        <strong>"{article} {name_of(struck)} leaves the lid no room to land."</strong>
+    match fate_of(hand.preview_roll) {
+      :balanced => "A balanced lid won’t topple. Weigh down one side."
+      :fell_back(obstacle) => {
+        article = if obstacle == :fixture(:box) { "A" } else { "The" }
+        <strong>"{article} {name_of(obstacle)} leaves the lid no room to land."</strong>
       }
-      _ if forecast.is_wedged(hand.preview_roll) => {
-        <strong>"The lid is wedged where it lands, and can’t roll."</strong>
+      :wedged => <strong>"The lid is wedged where it lands, and can’t roll."</strong>
+      // These read alike, so that the dial gives nothing away.
+      :missed | :knocked(_) => {
+        hour = coins.topples_toward(@stacked) else panic("a lid that topples has a heavy side")
+        "Topples toward {hour} o’clock, then curls to its right."
       }
-      some(hour) => "Topples toward {hour} o’clock, then curls to its right."
-      none => "A balanced lid won’t topple. Weigh down one side."
     }
   </p>
 }

@@ -1,5 +1,6 @@
 // How a roll ended, as the scorecard and the scorebook give it.
 import ./dough { Knock }
+import ./fate { fate_of }
 import ./kitchen
 import ./lid
 import ./nights { Night }
@@ -14,10 +15,16 @@ pub fn ending_of(night: Night, roll: Roll) -> Ending {
     :on_bowl => roll.knock is none and (roll.poses.is_empty() or roll.fell_back)
   }
 
-  if roll.knock is some(knock) { return :knock(knock) }
-  if roll.fell_back { return :on_bowl }
+  match fate_of(roll) {
+    :knocked(knock) => :knock(knock)
+    :wedged | :missed => :miss(least_gap_to_pan(night, roll))
+    :balanced | :fell_back(_) => :on_bowl
+  }
+}
+
+fn least_gap_to_pan(night: Night, roll: Roll) -> Int {
   pan = kitchen.on(night).pan
-  nearest = roll.poses.map(pose => pose.at.distance_to(pan)).min() else return :on_bowl
+  nearest = roll.poses.map(pose => pose.at.distance_to(pan)).min() else panic("nothing rolled")
   gap = nearest - kitchen.pan_radius - lid.radius
-  :miss(gap.ceil().to_int() else panic("the lid left the kitchen"))
+  gap.ceil().to_int() else panic("the lid left the kitchen")
 }

@@ -67,11 +67,6 @@ pub fn has_chalk_line(roll: Roll) -> Bool {
   line.any(point => point.distance_to(line[0]) >= dot_spacing)
 }
 
-// It gets off the bowl, but no farther.
-pub fn is_wedged(roll: Roll) -> Bool {
-  not roll.poses.is_empty() and not roll.fell_back and not has_chalk_line(roll)
-}
-
 expect [0, 2, 3, 4, 5].map(coins => outlook(245, coins))
   == [:too_soon, :too_soon, :gentle, :firm, :too_late]
 

@@ -249,11 +249,6 @@ fn Rolling.record_clatter(edit self, struck: Struck) {
   @roll.clatters.push(Clatter { tick: @roll.poses.size, struck, at: @lid.at })
 }
 
-// What left the lid no room to land, if it fell back.
-pub fn Roll.obstacle(self) -> Struck? {
-  if @fell_back { @clatters[0].struck } else { none }
-}
-
 pub table name_of(struck: Struck) -> Str {
   :utensil(utensil) => utensil.label
   :fixture(:box)    => "box"
