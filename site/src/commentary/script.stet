@@ -2,9 +2,10 @@
 import ../coverage/programme { Programme }
 import ../rules/book { Book }
 import ../rules/coins
-import ../rules/dough { Knock, Loaf, Verdict, clock_text }
+import ../rules/dough { Knock, Verdict, clock_text }
 import ../rules/entry { Entry }
 import ../rules/roll { name_of, seconds_of }
+import ../wording { before_or_after_peak, early_or_late }
 import ./phrases
 
 // Calls that are closer together than this couldn't be read.
@@ -81,7 +82,7 @@ fn summary(entry: Entry) -> Text {
   match entry.attempt?.ending {
     some(:miss(centimeters)) => "a miss by {centimeters} cm"
     some(:on_bowl) => "which never left the bowl"
-    else => lateness(entry.loaf)
+    else => early_or_late(entry.loaf)
   }
 }
 
@@ -135,7 +136,7 @@ fn account_of(programme: Programme) -> Account? {
     :knocked(knock) => Account {
       tipping: away,
       stopping: knock_remark(knock),
-      waking: "She’s up, at {clock_text(programme.wake_time())}. That’s {timing(programme.loaf())}.",
+      waking: "She’s up, at {clock_text(programme.wake_time())}. That’s {before_or_after_peak(programme.loaf())}.",
       replay: analysis(programme.loaf().verdict()),
     }
   }
@@ -166,18 +167,6 @@ fn play_by_play(programme: Programme, account: Account) -> List<Cue> {
   }
 
   cues
-}
-
-pub fn timing(loaf: Loaf) -> Text {
-  minutes = loaf.minutes_off().with_noun("minute", "minutes")
-  if loaf.minutes_late == 0 { return "on the very minute of the peak" }
-  if loaf.minutes_late < 0 { "{minutes} before the peak" } else { "{minutes} after the peak" }
-}
-
-pub fn lateness(loaf: Loaf) -> Text {
-  minutes = loaf.minutes_off().with_noun("minute", "minutes")
-  if loaf.minutes_late == 0 { return "right on the peak" }
-  if loaf.minutes_late < 0 { "{minutes} early" } else { "{minutes} late" }
 }
 
 fn aftermath(programme: Programme, account: Account, book: Book) -> List<Cue> {

@@ -1,12 +1,10 @@
 import ../helpers { bare }
 import ../rules/arrangement { Arrangement, Plan }
+import ../rules/dough { Loaf }
 import ../rules/forecast { has_chalk_line }
 import ../rules/kitchen
 import ../rules/nights { Night }
 import ../rules/pieces { Piece }
-
-expect timing(Loaf { minutes_late: -1 }) == "1 minute before the peak"
-expect timing(Loaf { minutes_late: 12 }) == "12 minutes after the peak"
 
 test "the lines come in order, and all before the broadcast ends" (night: Night, plan: Plan) {
   programme = Programme(Arrangement(night, plan: plan))

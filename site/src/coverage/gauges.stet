@@ -1,6 +1,7 @@
 // The figures beside the picture.
 import ../pictures/rise_chart { RiseChart }
 import ../rules/dough { clock_text }
+import ../wording { knock_text }
 import ./programme { Programme, Shot }
 
 pub view Gauges(programme: Programme, shot: Shot) {
@@ -18,13 +19,7 @@ pub view Gauges(programme: Programme, shot: Shot) {
       <div>
         <dt>"Knock"</dt>
         <dd class="lit">
-          if not @has_landed {
-            "–"
-          } else if programme.roll.knock is some(knock) {
-            "{knock}%"
-          } else {
-            "none"
-          }
+          if @has_landed { {knock_text(programme.roll.knock)} } else { "–" }
         </dd>
       </div>
     </dl>

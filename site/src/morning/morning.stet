@@ -2,13 +2,14 @@
 import icons { Icon }
 import ../commentary/booth { Booth }
 import ../commentary/phrases { Exchange }
-import ../commentary/script { Cue, timing }
+import ../commentary/script { Cue }
 import ../coverage/programme { Programme }
 import ../coverage/voices
 import ../pictures/rise_chart { RiseChart }
 import ../rules/book { Book }
 import ../rules/dough { Loaf, Verdict, clock_text }
 import ../rules/ending { ending_of }
+import ../wording { before_or_after_peak, knock_text }
 import ./breakfast { Breakfast }
 
 table headline(verdict: Verdict) -> Str {
@@ -51,7 +52,7 @@ pub view Morning(programme: Programme, book: Book, on.rearrange, on.watch, on.ad
     <section class="report" tabindex="-1" autofocus>
       <small>"{@night.day}’s loaf"</small>
       <h2 class={@loaf.verdict().name}>{headline(@loaf.verdict())}</h2>
-      <p class="timing">"She was up {timing(@loaf)}."</p>
+      <p class="timing">"She was up {before_or_after_peak(@loaf)}."</p>
       <RiseChart peak={@night.peak} from={programme.wake_time()} to={programme.wake_time()}/>
       <Scorecard programme={programme}/>
       <p>{advice(programme)}</p>
@@ -88,10 +89,7 @@ view LateRuling(ruling: Str, review: Exchange) {
 view Scorecard(programme: Programme) {
   <dl class="scorecard">
     <dt>"Lid lifted"</dt><dd>{clock_text(programme.lift_time())}</dd>
-    <dt>"Knock on the pan"</dt>
-    <dd>
-      if programme.roll.knock is some(knock) { "{knock}%" } else { "none" }
-    </dd>
+    <dt>"Knock on the pan"</dt><dd>{knock_text(programme.roll.knock)}</dd>
     match ending_of(programme.arrangement.night, programme.roll) {
       :knock(_) => {}
       :miss(centimeters) => { <dt>"Missed the pan by"</dt><dd>"{centimeters} cm"</dd> }

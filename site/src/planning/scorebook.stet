@@ -2,12 +2,12 @@
 import fields
 import extra/data_table { column }
 import widgets/dialog
-import ../commentary/script { lateness }
 import ../rules/arrangement { Arrangement }
 import ../rules/book { Book }
 import ../rules/dough { Peak, clock_text }
 import ../rules/entry { Attempt, Entry }
 import ../saved
+import ../wording { early_or_late, knock_text }
 import ./setup
 
 data Line {
@@ -24,9 +24,9 @@ Line is fields.Fields
 
 fn Line.new(entry: Entry, peak: Peak) -> Line {
   (knock, miss): (Text, Text) = match entry.attempt?.ending {
-    some(:knock(percent)) => ("{percent}%", "")
-    some(:miss(centimeters)) => ("none", "Missed by {centimeters} cm")
-    some(:on_bowl) => ("none", "Never left the bowl")
+    some(:knock(percent)) => (knock_text(percent), "")
+    some(:miss(centimeters)) => (knock_text(none), "Missed by {centimeters} cm")
+    some(:on_bowl) => (knock_text(none), "Never left the bowl")
     none => ("–", "")
   }
 
@@ -35,7 +35,7 @@ fn Line.new(entry: Entry, peak: Peak) -> Line {
     coins: entry.attempt.map(it => "{it.plan.coins.size}") else "–",
     knock,
     woke: clock_text(peak + entry.loaf.minutes_late),
-    timing: lateness(entry.loaf),
+    timing: early_or_late(entry.loaf),
     loaf: "{entry.loaf.height()} mm",
     miss,
   }
