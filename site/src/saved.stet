@@ -8,7 +8,7 @@ import ./rules/book { Book }
 import ./rules/entry { Entry }
 import ./rules/nights { Night }
 import ./rules/season { Season }
-import ./rules/slip { Deed, Slip }
+import ./rules/slip { Deed, Slip, catch_up, copy_in_new, spent_slips }
 
 const slip_prefix = "season/"
 
@@ -18,7 +18,7 @@ live _other_tabs = storage.watch("season", on.outside_change: read_again())
 
 pub live week: Season = {
   var season = copy @slot.value
-  season.catch_up(@slips)
+  catch_up(edit season, @slips)
   season
 }
 
@@ -52,7 +52,7 @@ fn keep(night: Night, deed: Deed) {
   // If there's no room for the slip, the season still takes it, and says if it has no room either.
   _ = Storage.set(:local, key_of(slip), json.encode(slip))
   earlier = @slips
-  @slot.change(it => it.add(slip, earlier))
+  @slot.change(it => copy_in_new(edit it, slip, earlier))
   @slips.push(slip)
 }
 
@@ -71,7 +71,7 @@ pub fn keep_try(arrangement: Arrangement) -> Book {
   }
 
   if not @slot.has_failed {
-    for slip in @slot.value.spent(@slips) { _ = Storage.set(:local, key_of(slip), none) }
+    for slip in spent_slips(@slot.value, @slips) { _ = Storage.set(:local, key_of(slip), none) }
   }
 
   before
@@ -81,7 +81,7 @@ pub fn choose_try(night: Night, number: Int) {
   read_again()
   known = @slips
   @slot.change(it => {
-    it.catch_up(known)
+    catch_up(edit it, known)
     it.choose(night, number)
   })
 }

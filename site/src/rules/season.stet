@@ -6,14 +6,10 @@ import ./dough { Loaf }
 import ./entry { Entry }
 import ./nights { Night }
 import ./roll
-import ./slip { Slip }
-
-// A window that's saving may be this many of a night's tries behind, and still lose nothing.
-const max_lag = 24
 
 // `best` is all that an older save has of its tries. It's kept up, so that a tab which still has
 // the older page can't lose a win. `copied` has the ids of the slips that are in the season
-// already.
+// already, and only slip.stet uses it.
 pub data Season {
   best: Map<Night, Loaf> = Map(),
   plans: Map<Night, Plan> = Map(),
@@ -115,86 +111,6 @@ pub fn Season.rub_out(edit self, night: Night, numbers: [Int]) {
   var book = @book(night)
   book.rub_out(numbers)
   @books[night] = book
-}
-
-// Copies in the slips that it hasn't got. These have to be all the slips that are stored.
-pub fn Season.catch_up(edit self, slips: [Slip]) {
-  // No slip is copied in twice.
-  claim every slip in slips { @has_copied(slip) }
-  claim if (every slip in slips { old @has_copied(slip) }) {
-    identical(self, Season { ..old self, copied: @copied })
-  }
-
-  // Whatever the slips say, no night's loaf gets worse, so no win is lost.
-  claim @is_no_worse_than(old self)
-
-  spec before = self
-  for slip in slips.filter(it => not @has_copied(it)).sorted_by(it => it.turn()) {
-    invariant @is_no_worse_than(before)
-
-    @copy_in(slip)
-  }
-
-  @copied = Set.of(slips.map(it => it.id))
-}
-
-spec fn Season.is_no_worse_than(self, earlier: Season) -> Bool {
-  every night: Night {
-    if earlier.best.get(night) is some(before) {
-      @best.get(night) is some(after) and after.minutes_late.abs() <= before.minutes_late.abs()
-    }
-  }
-}
-
-// Copies in a slip that has just been written, after any earlier ones that it hasn't got.
-pub fn Season.add(edit self, slip: Slip, earlier: [Slip]) {
-  @catch_up(earlier)
-  @copy_in(slip)
-  @copied = Set.of((earlier + [slip]).map(it => it.id))
-}
-
-fn Season.has_copied(self, slip: Slip) -> Bool {
-  if @copied is some(ids) { return ids.has(slip.id) }
-
-  // A page from before there were slips drops their ids as it saves, so go by what it has kept.
-  book = @book(slip.night)
-  match slip.deed {
-    :enter(plan) => book.tries > slip.tries
-      and book.entries.all(it => it.number() != slip.tries + 1 or it.attempt?.plan == plan)
-    :rub_out(_) => book.tries > slip.tries
-    :arrange(_) => @plans.has(slip.night)
-  }
-}
-
-fn Season.copy_in(edit self, slip: Slip) {
-  claim @is_no_worse_than(old self)
-
-  night = slip.night
-  match slip.deed {
-    :enter(plan) => @record(Arrangement(night, plan: plan))
-    :rub_out(plans) => @rub_out(night, plans.filter_map(plan => @number_of(night, plan)))
-    :arrange(plan) => @plans[night] = plan
-  }
-}
-
-fn Season.number_of(self, night: Night, plan: Plan) -> Int? {
-  @book(night).find(Arrangement(night, plan: plan))
-}
-
-// The slips that can be thrown away, once this season has been saved.
-pub fn Season.spent(self, slips: [Slip]) -> List<Slip> {
-  // None goes before it's been copied in, and a try's stays for as long as that's in the book.
-  claim every slip in result {
-    @has_copied(slip) and if slip.deed is :enter(plan) { @number_of(slip.night, plan) is none }
-  }
-
-  slips.filter(slip => {
-    @has_copied(slip) and slip.tries < @book(slip.night).tries - max_lag and match slip.deed {
-      :enter(plan) => @number_of(slip.night, plan) is none
-      :rub_out(_) => true
-      :arrange(_) => false
-    }
-  })
 }
 
 pub fn Season.is_won(self, night: Night) -> Bool {

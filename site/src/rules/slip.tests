@@ -1,7 +1,5 @@
-import ./arrangement { Arrangement }
 import ./coins { Hour }
 import ./pieces { Piece }
-import ./season { Season }
 
 // What a browser stores, and one write to it.
 data Store { season: Season = Season {}, slips: Map<Text, Slip> = Map() }
@@ -17,7 +15,7 @@ fn Store.apply(edit self, write: Write) {
 
 fn Store.week(self) -> Season {
   var season = copy @season
-  season.catch_up(@slips.values())
+  catch_up(edit season, @slips.values())
   season
 }
 
@@ -33,10 +31,10 @@ fn Window.keep(edit self, id: Int, deed: Deed) {
   tries = @seen.week().book(:monday).tries
   slip = Slip { id: "{id * 37 % 101}", night: :monday, tries, deed }
   var season = copy @seen.season
-  season.add(slip, @seen.slips.values())
+  copy_in_new(edit season, slip, @seen.slips.values())
   @write(:slip(slip))
   @write(:season(season))
-  for spent in season.spent(@seen.slips.values()) { @write(:discard(spent)) }
+  for spent in spent_slips(season, @seen.slips.values()) { @write(:discard(spent)) }
 }
 
 fn Window.send(edit self, edit shared: Store, count: Size) {
