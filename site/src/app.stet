@@ -17,6 +17,9 @@ with Voice = BrowserVoice {}
 // Nothing is rubbed out until the player has agreed.
 claim before saved.rub_out(_, _) { dialog.confirm returned true }
 
+// A try is only entered once the book has been read afresh.
+claim before saved.enter_try(_) { saved.latest_book called }
+
 view Page() {
   <div class="studio dark" on.keydown={if game.stage is :planning { keys.press(event) }}>
     <Header/>

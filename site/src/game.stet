@@ -40,17 +40,27 @@ pub fn watch(programme: Programme) {
   sound.warm_up()
   cut_to(:on_air(programme))
 
-  // One that's in the book has no result to give away.
-  if setup.book.find(programme.arrangement) is not none {
-    @counted_against = saved.keep_try(programme.arrangement)
-  }
+  // One that's in the book has no result to give away, so it counts at once.
+  if setup.book.find(programme.arrangement) is not none { count(programme.arrangement) }
 }
 
 pub fn rearrange() { cut_to(:planning) }
 
 // A try counts once she's awake, or else when its loaf is cut. Counting it again changes nothing.
 pub fn count_try(programme: Programme) {
-  if @counted_against is none { @counted_against = saved.keep_try(programme.arrangement) }
+  if @counted_against is none { count(programme.arrangement) }
+}
+
+// Another look at an old try only chooses its track, and any other is entered.
+fn count(arrangement: Arrangement) {
+  book = saved.latest_book(arrangement.night)
+  match book.find(arrangement) {
+    some(number) => saved.choose_try(arrangement.night, number)
+    none => saved.enter_try(arrangement)
+  }
+
+  saved.throw_away_spent_slips()
+  @counted_against = book
 }
 
 pub fn cut_loaf(programme: Programme) {

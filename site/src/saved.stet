@@ -61,21 +61,14 @@ pub fn keep_plan(arrangement: Arrangement) {
   keep(arrangement.night, :arrange(arrangement.plan()))
 }
 
-// Returns the night's book as it was just before.
-pub fn keep_try(arrangement: Arrangement) -> Book {
+// The night's book as it's stored now, even if this tab hasn't heard of the latest save.
+pub fn latest_book(night: Night) -> Book {
   read_again()
-  before = @week.book(arrangement.night)
-  match before.find(arrangement) {
-    some(number) => choose_try(arrangement.night, number)
-    none => keep(arrangement.night, :enter(arrangement.plan()))
-  }
-
-  if not @slot.has_failed {
-    for slip in spent_slips(@slot.value, @slips) { _ = Storage.set(:local, key_of(slip), none) }
-  }
-
-  before
+  @week.book(night)
 }
+
+// This is for a try that `latest_book` has just been found to lack, so it reads nothing again.
+pub fn enter_try(arrangement: Arrangement) { keep(arrangement.night, :enter(arrangement.plan())) }
 
 pub fn choose_try(night: Night, number: Int) {
   read_again()
@@ -91,4 +84,10 @@ pub fn rub_out(night: Night, agreed: List<Entry>) {
   read_again()
   going = agreed.filter(entry => @week.book(night).entries.has(entry))
   keep(night, :rub_out(going.filter_map(entry => entry.attempt?.plan)))
+}
+
+pub fn throw_away_spent_slips() {
+  // After a failed save, they may be all that's stored of their changes.
+  if @slot.has_failed { return }
+  for slip in spent_slips(@slot.value, @slips) { _ = Storage.set(:local, key_of(slip), none) }
 }

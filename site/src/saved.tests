@@ -1,8 +1,8 @@
 import json
 import test_tabs { BrowserTab, css, open_tab, wait }
 import ./helpers {
-  add_coins, bake, leave_morning, night_tab, open_save, read_book, set_coins, tonight, try_coins,
-  win_monday, with_tries,
+  add_coins, bake, leave_morning, night_tab, open_save, open_season, read_book, set_coins,
+  stored_season, tonight, try_coins, win_monday, with_tries,
 }
 import ./rules/arrangement { Plan }
 
@@ -210,6 +210,18 @@ test "a tab that missed the news of a try still enters the next one after it" {
 
   try_coins(windows.second, [3, 3])
   expect read_book(windows.second).map(line => Text(line.cut(',').0)) == ["Try 2", "Try 1"]
+}
+
+test "a tab that missed the news of a better try allows for it in another look" {
+  set_time_limit(2m)
+  tab = open_season(with_tries([Plan { coins: [3, 3, 3] }]))
+  tab.set_frame_rate(4)
+  newer = with_tries([Plan { coins: [3, 3, 3] }, Plan { coins: [3, 3] }])
+  tab.store(:local, "season", json.encode(newer), is_heard: false)
+  for step in ["Scorebook", "Watch"] { tab.click(step) }
+  wait(8s)
+  expect tab.is_visible("This is another look at try 1. The best so far is try 2, a miss by 43 cm.")
+  expect stored_season(tab).book(:monday).chosen == 1
 }
 
 test "the week can be played on when nothing can be saved" {
