@@ -8,7 +8,7 @@ import ./rules/book { Book }
 import ./rules/entry { Entry }
 import ./rules/nights { Night }
 import ./rules/season { Season }
-import ./rules/slip { Deed, Slip, catch_up, copy_in_new, spent_slips }
+import ./rules/slip { Deed, Slip, catch_up, copy_in_new, rubbing_out, spent_slips }
 
 const slip_prefix = "season/"
 
@@ -79,11 +79,9 @@ pub fn choose_try(night: Night, number: Int) {
   })
 }
 
-// `agreed` are the entries that the player was asked about. Some may have left the book since.
-pub fn rub_out(night: Night, agreed: List<Entry>) {
+pub fn rub_out(night: Night, agreed: [Entry]) {
   read_again()
-  going = agreed.filter(entry => @week.book(night).entries.has(entry))
-  keep(night, :rub_out(going.filter_map(entry => entry.attempt?.plan)))
+  keep(night, rubbing_out(@week.book(night), agreed))
 }
 
 pub fn throw_away_spent_slips() {

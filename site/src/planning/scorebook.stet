@@ -85,10 +85,9 @@ view RubOut() {
     skip if running
 
     night = setup.current.night
-    numbers = setup.book.spare_misses()
-    misses = setup.book.entries.filter(it => it.number() is some(number) and numbers.has(number))
+    misses = setup.book.spare_misses()
     is_agreed = await dialog.confirm(
-      "Rub out {numbers.size.with_noun("miss", "misses")}?",
+      "Rub out {misses.size.with_noun("miss", "misses")}?",
       detail: small_print(setup.book),
       accept: "Rub out",
       is_destructive: true,
@@ -108,9 +107,7 @@ view RubOut() {
 
 fn small_print(book: Book) -> Text {
   var words = "This can’t be undone."
-  for entry in book.entries.filter(
-    it => it.is_miss() and (it == book.best or it == book.own_best)
-  ) {
+  for entry in book.kept_misses() {
     number = entry.number() else panic("a miss is a try")
     honor = if entry == book.best { "the night’s best" } else { "your own best" }
     words.add(" Try {number} missed too, but it stays as {honor}.")

@@ -53,10 +53,16 @@ pub fn Book.find(self, arrangement: Arrangement) -> Int? {
     entry.attempt is some(attempt) and attempt.plan.is_same_as(arrangement.plan())
   }
 
+  @entry_for(arrangement)?.number()
+}
+
+pub fn Book.entry_for(self, arrangement: Arrangement) -> read Entry? {
+  claim (result is not none) == any entry in @entries {
+    entry.attempt is some(attempt) and attempt.plan.is_same_as(arrangement.plan())
+  }
+
   plan = arrangement.plan()
-  @entries
-    .first_where(entry => entry.attempt is some(attempt) and attempt.plan.is_same_as(plan))
-    ?.number()
+  @entries.first_where(entry => entry.attempt is some(attempt) and attempt.plan.is_same_as(plan))
 }
 
 // What an arrangement would be entered as, unless it's in the book already.
@@ -122,16 +128,18 @@ fn better(best: Entry?, entry: Entry) -> Entry {
   if best is some(kept) and not entry.beats(kept) { kept } else { entry }
 }
 
-// The numbers of the tries that can be rubbed out. A best never leaves the book, even if it missed.
-pub fn Book.spare_misses(self) -> List<Int> {
-  claim result.size == @entries.count(entry => @is_spare_miss(entry))
-  claim every entry in @entries {
-    @is_spare_miss(entry) == (entry.number() is some(number) and result.has(number))
-  }
+// The tries that can be rubbed out. A best never leaves the book, even if it missed.
+pub fn Book.spare_misses(self) -> List<Entry> {
+  claim result == @entries.filter(entry => @is_spare_miss(entry))
 
-  @entries
-    .filter(entry => @can_spare(entry))
-    .map(entry => entry.number() else panic("a miss is a try"))
+  @entries.filter(entry => @can_spare(entry))
+}
+
+// The misses that can't be rubbed out.
+pub fn Book.kept_misses(self) -> List<Entry> {
+  claim result == @entries.filter(entry => entry.is_miss() and [@best, @own_best].has(entry))
+
+  @entries.filter(entry => entry.is_miss() and not @can_spare(entry))
 }
 
 fn Book.can_spare(self, entry: Entry) -> Bool {
@@ -143,12 +151,10 @@ spec fn Book.is_spare_miss(self, entry: Entry) -> Bool {
   attempt.ending is not :knock(_) and not [@best, @own_best].has(entry)
 }
 
-// `numbers` are the tries that the player agreed to. Another tab may have changed the book since.
-pub fn Book.rub_out(edit self, numbers: [Int]) {
+// Another window may since have made one of the `going` a best, and then it stays.
+pub fn Book.rub_out(edit self, going: [Entry]) {
   // Exactly the spare misses among them go, and the rest stay as they were, in order.
-  claim @entries == (old @entries).filter(entry => {
-    not (@is_spare_miss(entry) and entry.number() is some(number) and numbers.has(number))
-  })
+  claim @entries == (old @entries).filter(entry => not (@is_spare_miss(entry) and going.has(entry)))
 
   // The count of tries and both bests don't change.
   claim identical(self, Book { ..old self, entries: @entries, chosen: @chosen })
@@ -160,10 +166,7 @@ pub fn Book.rub_out(edit self, numbers: [Int]) {
     @chosen == @entries.filter_map(entry => entry.number()).max()
   }
 
-  kept = @entries.filter(entry => {
-    not (@can_spare(entry) and entry.number() is some(number) and numbers.has(number))
-  })
-
+  kept = @entries.filter(entry => not (@can_spare(entry) and going.has(entry)))
   @entries = kept
   remaining = @entries.filter_map(entry => entry.number())
   if @chosen is some(number) and not remaining.has(number) { @chosen = remaining.max() }

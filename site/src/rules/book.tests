@@ -77,6 +77,7 @@ fn Book.rub_out_all(edit self) { @rub_out(@spare_misses()) }
 
 test "rubbing out spares a miss that's the best, or the player's own best" {
   var misses = after([bare([3, 3, 3]), bare([3, 3]), bare([])])
+  expect misses.kept_misses().map(it => it.number()) == [2]
   misses.rub_out_all()
   expect numbers(misses) == [2] and misses.chosen == 2 and misses.spare_misses() == []
 
@@ -93,7 +94,8 @@ test "rubbing out spares a miss that's the best, or the player's own best" {
 
 test "a loaf from before the book isn't rubbed out, even if the van woke her and it's been beaten" {
   var book = after([bare([3, 3, 4]), bare([3, 3])], saved: 235)
-  book.rub_out([0, 1, 2])
+  everything = copy book.entries
+  book.rub_out(everything)
   expect numbers(book) == [1, 0] and book.chosen == 1
 }
 
@@ -147,7 +149,7 @@ test "the book agrees with a plain model" (
       tries[it - 1].0 is :near | :far | :balanced and it != kept.0 and it != kept.1
     })
 
-    expect book.spare_misses() == going.reversed()
+    expect book.spare_misses().map(it => it.number() else 0) == going.reversed()
     book.rub_out_all()
     listed.retain(it => not going.has(it))
     expect numbers(book) == listed.reversed() and bests(book) == kept and book.tries == i + 1

@@ -87,7 +87,7 @@ pub fn Season.choose(edit self, night: Night, number: Int) {
   @books[night] = book
 }
 
-pub fn Season.rub_out(edit self, night: Night, numbers: [Int]) {
+pub fn Season.rub_out(edit self, night: Night, going: [Entry]) {
   // Whatever is asked for, no try that rang the pan is lost or altered, nor a loaf from before the
   // book.
   claim every entry in old @book(night).entries {
@@ -103,13 +103,13 @@ pub fn Season.rub_out(edit self, night: Night, numbers: [Int]) {
 
   // Of the tries that were asked for, only a best can stay after missing.
   claim every entry in @book(night).entries {
-    if entry.is_miss() and entry.number() is some(number) and numbers.has(number) {
+    if entry.is_miss() and going.has(entry) {
       entry == @book(night).best or entry == @book(night).own_best
     }
   }
 
   var book = @book(night)
-  book.rub_out(numbers)
+  book.rub_out(going)
   @books[night] = book
 }
 

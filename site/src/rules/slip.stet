@@ -4,13 +4,16 @@
 // therefore also saved as a slip, from which any window can copy it into the season again.
 import json { Json }
 import ./arrangement { Arrangement, Plan }
+import ./book { Book }
+import ./entry { Entry }
 import ./nights { Night }
 import ./season { Season }
 
 // A window that's saving may be this many of a night's tries behind, and still lose nothing.
 const max_lag = 24
 
-// A try is named by its arrangement, since two that count together may swap numbers.
+// A book names a try by its entry, but a slip by its plan. Two tries that count together may swap
+// numbers, so another window's entry for the same try may differ.
 pub type Deed = enter(Plan) | rub_out(List<Plan>) | arrange(Plan)
 
 // One change to the season, written down by itself. `tries` is how many the night had had, as far
@@ -25,6 +28,18 @@ pub fn Slip.name(self) -> Text {
 
 // A try raises the count, so this puts each slip after those that its window had heard of.
 fn Slip.turn(self) -> (Int, Bool, Text) { (@tries, @deed is :enter(_), @id) }
+
+// The deed of rubbing out the entries that the player was asked about. Another window may have
+// rubbed one out meanwhile, and played its plan again. That's a new try, which nobody agreed to
+// lose, so an entry that has left the book is passed over.
+pub fn rubbing_out(book: Book, agreed: [Entry]) -> Deed {
+  :rub_out(agreed.filter(entry => book.entries.has(entry)).filter_map(entry => entry.attempt?.plan))
+}
+
+// The entry that a plan on this slip stands for, if it's in the book.
+fn Slip.entry_for(self, plan: Plan, season: Season) -> Entry? {
+  season.book(@night).entry_for(Arrangement(@night, plan: plan))
+}
 
 // Copies in the slips that the season hasn't got. These have to be all the slips that are stored.
 pub fn catch_up(edit season: Season, slips: [Slip]) {
@@ -89,29 +104,23 @@ fn Slip.copy_into(self, edit season: Season) {
 
   match @deed {
     :enter(plan) => season.record(Arrangement(@night, plan: plan))
-    :rub_out(plans) =>
-      season.rub_out(@night, plans.filter_map(plan => number_of(season, @night, plan)))
+    :rub_out(plans) => season.rub_out(@night, plans.filter_map(plan => @entry_for(plan, season)))
     :arrange(plan) => season.plans[@night] = plan
   }
-}
-
-fn number_of(season: Season, night: Night, plan: Plan) -> Int? {
-  season.book(night).find(Arrangement(night, plan: plan))
 }
 
 // The slips that can be thrown away, once this season has been saved.
 pub fn spent_slips(season: Season, slips: [Slip]) -> List<Slip> {
   // None goes before it's been copied in, and a try's stays for as long as that's in the book.
   claim every slip in result {
-    slip.is_in(season)
-      and if slip.deed is :enter(plan) { number_of(season, slip.night, plan) is none }
+    slip.is_in(season) and if slip.deed is :enter(plan) { slip.entry_for(plan, season) is none }
   }
 
   slips.filter(slip => {
     slip.is_in(season)
       and slip.tries < season.book(slip.night).tries - max_lag
       and match slip.deed {
-        :enter(plan) => number_of(season, slip.night, plan) is none
+        :enter(plan) => slip.entry_for(plan, season) is none
         :rub_out(_) => true
         :arrange(_) => false
       }

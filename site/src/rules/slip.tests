@@ -85,7 +85,7 @@ test "however three windows' saves cross, no try is lost or repeated, and none c
       }
       :rub_out => {
         book = window.seen.week().book(:monday)
-        spare = book.entries.filter(it => book.spare_misses().has(it.number() else 0))
+        spare = book.spare_misses()
         going = spare.filter_map(it => it.attempt?.plan)
 
         // One that ties with the best may be another window's best, which never leaves the book.
