@@ -1,15 +1,22 @@
 // What a finger takes. It's too blunt to go by what the browser says that it hit, which is the
 // topmost of the wide outlines that make utensils easy to touch.
+import ../pictures/slab { Slab }
 import ../pictures/utensils { gap_to_picture }
 import ../rules/geometry { Vector, disc }
+import ../rules/nights { Utensil }
 import ../rules/pieces { Piece, half_length }
 
 // These two are measured from a utensil's tip.
-pub const outline_margin = 34.0
+const outline_margin = 34.0
 pub const knob_offset = 50.0
 
 pub const knob_radius = 14.0
 pub const knob_reach = 28.0
+
+// A finger anywhere in this is within reach of the utensil. It shows round the selected one.
+pub fn outline_of(utensil: Utensil) -> Slab {
+  Slab { length: 2.0 * (half_length(utensil) + outline_margin), width: 76.0, rounding: 30.0 }
+}
 
 // A utensil as it's drawn. Only the selected one has a knob.
 pub data Drawn { piece: Piece, has_knob: Bool }

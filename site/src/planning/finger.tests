@@ -1,5 +1,3 @@
-import ../rules/nights { Utensil }
-
 fn lying(utensil: Utensil, x: Int, y: Int, has_knob: Bool = false) -> Drawn {
   Drawn { piece: Piece { utensil, x, y }, has_knob }
 }

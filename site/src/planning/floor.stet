@@ -1,15 +1,16 @@
 // The kitchen floor while it's being arranged.
 import ../pictures/cast { Baker, Bowl, Pan }
 import ../pictures/room { Room }
+import ../pictures/slab { SlabPicture }
 import ../pictures/svg { points }
+import ../pictures/utensils { UtensilPicture, placement }
 import ../rules/arrangement { Arrangement }
 import ../rules/forecast
-import ../rules/kitchen
-import ../pictures/utensils { UtensilPicture, placement }
 import ../rules/geometry { Vector }
+import ../rules/kitchen
 import ../rules/pieces { Piece, half_length }
 import ../rules/roll
-import ./finger { knob_offset, knob_radius, knob_reach, outline_margin }
+import ./finger { knob_offset, knob_radius, knob_reach, outline_of }
 import ./hand
 import ./setup
 
@@ -70,20 +71,14 @@ view Movable(piece: Piece, number: Int) {
     on.focus={@has_focus = true}
     on.blur={@has_focus = false}
     on.keydown={press(event)}
-    on.pointerdown={hand.grab(piece, event)}
+    on.pointerdown={
+      if is_finger(event) { hand.grab_by_finger(event) } else { hand.grab_to_carry(piece, event) }
+    }
     on.pointermove={hand.drag(event)}
     on.pointerup={hand.release(event)}
     on.pointercancel={hand.cancel()}
   >
-    <rect
-      class="outline"
-      class.selected={@is_selected}
-      x={-@reach - outline_margin}
-      y="-38"
-      width={2.0 * (@reach + outline_margin)}
-      height="76"
-      rx="30"
-    />
+    <SlabPicture slab={outline_of(piece.utensil)} class="outline" class.selected={@is_selected}/>
     <path d="M{-@reach} 0H{@reach}" stroke="transparent" stroke-width="32"/>
     <UtensilPicture utensil={piece.utensil}/>
     if @is_selected {
@@ -91,7 +86,13 @@ view Movable(piece: Piece, number: Int) {
       <g
         class="knob"
         transform="translate({@reach + knob_offset} 0)"
-        on.pointerdown={hand.grab(piece, event, is_by_knob: true)}
+        on.pointerdown={
+          if is_finger(event) {
+            hand.grab_by_finger(event)
+          } else {
+            hand.grab_to_turn(piece, event)
+          }
+        }
         on.pointermove={}
       >
         <circle r={knob_reach} fill="transparent"/>
@@ -101,6 +102,9 @@ view Movable(piece: Piece, number: Int) {
     }
   </g>
 }
+
+// What the browser says was pressed only holds good for a mouse.
+fn is_finger(event: PointerEvent) -> Bool { event.touch or event.pen }
 
 fn press(event: KeyEvent) {
   step = if event.shift { 25 } else { 5 }

@@ -97,25 +97,21 @@ fn begin(event: PointerEvent, original: Piece?, piece: Piece, motion: Motion) {
   }
 }
 
-fn take_hold(piece: Piece, is_by_knob: Bool, event: PointerEvent) {
-  begin(
-    event,
-    piece,
-    piece,
-    if is_by_knob { :turn } else { :carry(piece.center() - floor_point(event)) },
-  )
+pub fn grab_to_carry(piece: Piece, event: PointerEvent) {
+  begin(event, piece, piece, :carry(piece.center() - floor_point(event)))
 }
 
-// `hit` is the piece that the browser says was pressed, which only holds good for a mouse.
-pub fn grab(hit: Piece, event: PointerEvent, is_by_knob: Bool = false) {
-  if event.touch or event.pen { grab_by_finger(event) } else { take_hold(hit, is_by_knob, event) }
-}
+pub fn grab_to_turn(piece: Piece, event: PointerEvent) { begin(event, piece, piece, :turn) }
 
-fn grab_by_finger(event: PointerEvent) {
+pub fn grab_by_finger(event: PointerEvent) {
   (pieces, point) = (setup.current.pieces, floor_point(event))
   floor = pieces.map(piece => Drawn { piece: as_held(piece), has_knob: piece == @selected })
   index = finger.choose(floor, point) else return
-  take_hold(pieces[index], floor[index].is_by_knob(point), event)
+  if floor[index].is_by_knob(point) {
+    grab_to_turn(pieces[index], event)
+  } else {
+    grab_to_carry(pieces[index], event)
+  }
 
   // The browser would give the focus, which selects a piece, to the one that it hit. It would send
   // the moves there too, and that may be a knob that's about to go.
